@@ -1,0 +1,11 @@
+// The page compares two machines, so most things come in twos.
+
+pub type Side = left | right
+pub data Pair<T> { left: T, right: T }
+
+pub fn Pair.at(self, side: Side) -> edit T {
+  match side {
+    :left => @left
+    :right => @right
+  }
+}
