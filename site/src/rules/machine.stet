@@ -1,0 +1,42 @@
+// An invented machine, and how records fill its memory pages.
+
+pub type LineSize = Int where it is 16 | 32 | 64 | 128 | 256
+
+// The smallest page is a multiple of every alignment and line size, so a record that starts a page
+// is aligned, and starts a cache line.
+pub type PageSize = Int where it is 4096 | 8192 | 16_384 | 32_768 | 65_536
+
+// How many times the record exists in memory.
+pub type Copies = Int where 1 <= it <= 1_000_000_000, "There can be from 1 to a billion copies."
+
+pub data Machine { name: Text, line_size: LineSize, page_size: PageSize }
+
+// Records lie end to end in a slab, and none is split between two. A slab is one page, unless the
+// record is too large for that. Then it's the fewest pages that hold one record.
+pub data Slab { pages: Int, records: Int, spare: Int } where pages >= 1 and records >= 1
+
+pub fn slab_for(record_size: Int, page_size: PageSize) -> Slab {
+  require record_size >= 1
+
+  // The records fit, and one more wouldn't.
+  claim result.records * record_size + result.spare == result.pages * page_size
+  claim 0 <= result.spare < record_size
+  claim if record_size <= page_size { result.pages == 1 } else { result.records == 1 }
+
+  // No page is taken for nothing.
+  claim result.spare < page_size
+
+  if record_size <= page_size {
+    return Slab { pages: 1, records: page_size / record_size, spare: page_size % record_size }
+  }
+
+  pages = record_size.ceil_div(page_size)
+  Slab { pages, records: 1, spare: pages * page_size - record_size }
+}
+
+// The bytes of all the pages that this many records need.
+pub fn memory_for(copies: Copies, record_size: Int, page_size: PageSize) -> Int {
+  if record_size == 0 { return 0 }
+  slab = slab_for(record_size, page_size)
+  copies.ceil_div(slab.records) * slab.pages * page_size
+}
