@@ -9,3 +9,7 @@ pub fn Pair.at(self, side: Side) -> edit T {
     :right => @right
   }
 }
+
+pub fn both<T>(value_at: fn(Side) -> T) -> Pair<T> {
+  Pair { left: value_at(:left), right: value_at(:right) }
+}

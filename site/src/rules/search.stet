@@ -1,0 +1,93 @@
+// Looks for the order whose two sizes have the smallest sum, with neither larger than it is now.
+// Sorting by alignment isn't enough: the machines may disagree about which field is stricter, and
+// the fixed fields may end anywhere. So this is a depth-first search, which tries the snuggest
+// field first and gives up on any start that can't beat the best order so far.
+import ./field { Alignment, Field }
+import ./layout { lay_out, record_alignment, round_up }
+import ./pair { Pair, Side, both }
+
+// `is_smallest` is false if the search ran out of steps, so that a smaller order may exist.
+pub data Found { fields: List<Field>, is_smallest: Bool }
+
+// Fields with the same bytes and alignments are interchangeable, so the search picks among groups.
+type Group { fields: List<Field>, placed: Int = 0 }
+
+type Search {
+  groups: List<Group>,
+  alignments: Pair<Alignment>,
+  limits: Pair<Int>,
+  order: List<Field>,
+  best: List<Field>,
+  best_sum: Int,
+  steps_left: Int,
+  seen: Set<(List<Int>, Int, Int)> = Set(),
+}
+
+pub fn smallest_order(fields: [Field], fixed: Size, max_steps: Int = 3000) -> Found {
+  limits = both(side => lay_out(fields, side).size)
+  var search = Search {
+    groups: groups_of(fields[fixed..]),
+    alignments: both(side => record_alignment(fields, side)),
+    limits,
+    order: fields[..fixed],
+    best: fields,
+    best_sum: limits.left + limits.right,
+    steps_left: max_steps,
+  }
+
+  ends = both(side => lay_out(fields[..fixed], side).slots.last()?.end else 0)
+  search.extend(ends, both(side => fields[fixed..].sum(field => field.bytes(side))))
+  Found { fields: search.best, is_smallest: search.steps_left >= 0 }
+}
+
+fn groups_of(fields: [Field]) -> List<Group> {
+  var groups = Map<Pair<(Int, Int)>, Group>()
+  for field in fields {
+    outline = both(side => (field.bytes(side), Int(field.alignment(side))))
+    groups.get_or_insert(outline, Group { fields: [] }).fields.push(field)
+  }
+
+  groups.values()
+}
+
+// Tries the ways to finish `order`, which ends at `ends` and has `unplaced` bytes of fields to
+// come.
+fn Search.extend(edit self, ends: Pair<Int>, unplaced: Pair<Int>) {
+  least = both(side => round_up(ends.at(side) + unplaced.at(side), @alignments.at(side)))
+  if least.left > @limits.left or least.right > @limits.right { return }
+  if least.left + least.right >= @best_sum { return }
+  if unplaced.left == 0 {
+    @best = @order
+    @best_sum = least.left + least.right
+    return
+  }
+
+  if not @seen.add((@groups.map(group => group.placed), ends.left, ends.right)) { return }
+  @steps_left -= 1
+  if @steps_left < 0 { return }
+
+  for index in @snuggest_first(ends) {
+    field = copy @groups[index].fields[@groups[index].placed]
+    @groups[index].placed += 1
+    @order.push(field)
+    @extend(
+      both(side => round_up(ends.at(side), field.alignment(side)) + field.bytes(side)),
+      both(side => unplaced.at(side) - field.bytes(side)),
+    )
+    _ = @order.pop()
+    @groups[index].placed -= 1
+  }
+}
+
+// The groups that have a field left, by the holes that it would leave, and then strictest first.
+fn Search.snuggest_first(self, ends: Pair<Int>) -> List<Int> {
+  var ranked = List<(Int, Int, Int)>()
+  for index, group in @groups {
+    field = group.fields.get(group.placed) else continue
+    offsets = both(side => round_up(ends.at(side), field.alignment(side)))
+    strictness = field.alignment(:left) + field.alignment(:right)
+    ranked.push((offsets.left + offsets.right, -strictness, index))
+  }
+
+  ranked.sorted().map(rank => rank.2)
+}
