@@ -46,6 +46,8 @@ pub fn Record.move(edit self, id: Int, to: Size) {
 
   from = @position_of(id) else return
   if from < @fixed <= to { @fixed -= 1 } else if to < @fixed <= from { @fixed += 1 }
+
+  // allow(slow-guard): There are few fields, and this runs once for each drag.
   @fields = with_move(@fields, from, to)
 }
 

@@ -1,0 +1,55 @@
+// Many orders are equally small. This looks among them for one that's kinder to the cache, and then
+// for one that makes a shorter patch. It moves a field at a time, so it may miss the best.
+import ./cache { straddlers }
+import ./field { Field }
+import ./layout { lay_out }
+import ./moves { moved_ids }
+import ./pair { Pair, Side, both }
+import ./record { Record, with_move }
+
+// How many fields may be laid out over all the trials, so that a long record doesn't stall the
+// page.
+const max_work = 60_000
+
+// Less is better, and the fields are in order of importance.
+pub data Cost { bytes: Int, straddles: Int, moves: Int }
+Cost is Ordered
+
+pub data Candidate { fields: List<Field>, cost: Cost }
+
+// `start` has to be no larger than the record's own order on either machine.
+pub fn polish(record: Record, start: [Field]) -> Candidate {
+  limits = both(side => lay_out(record.fields, side).size)
+  var best = Candidate { fields: start, cost: cost_of(record, start) }, work = 0
+  loop {
+    base = copy best
+    for from in record.fixed..start.size {
+      for to in record.fixed..start.size {
+        work += start.size
+        if work > max_work { return best }
+        best.consider(with_move(base.fields, from, to), record, limits)
+      }
+    }
+
+    if best.cost == base.cost { return best }
+  }
+}
+
+fn Candidate.consider(edit self, take fields: List<Field>, record: Record, limits: Pair<Int>) {
+  sizes = both(side => lay_out(fields, side).size)
+  if sizes.left > limits.left or sizes.right > limits.right { return }
+  if sizes.left + sizes.right > @cost.bytes { return }
+  cost = cost_of(record, fields)
+  if cost < @cost { self = Candidate { fields, cost } }
+}
+
+fn cost_of(record: Record, fields: [Field]) -> Cost {
+  var cost = Cost { bytes: 0, straddles: 0, moves: moved_ids(record.fields, fields).size }
+  for side in Side.all {
+    layout = lay_out(fields, side)
+    cost.bytes += layout.size
+    cost.straddles += straddlers(fields, layout, record.machines.at(side)).sum(it => it.records)
+  }
+
+  cost
+}
