@@ -1,0 +1,34 @@
+.page {
+  max-width: 94rem;
+  margin: 0 auto;
+  padding: 1.1rem clamp(0.5rem, 1.6vw, 1.5rem) 3rem;
+}
+
+header {
+  display: flex;
+  flex-wrap: wrap;
+  align-items: center;
+  justify-content: space-between;
+  gap: 0.75rem;
+  margin-bottom: 1rem;
+}
+
+h1 { font: 700 clamp(1.5rem, 6vw, 1.9rem) / 1.25 Charter, Georgia, serif }
+
+mark {
+  padding: 0 0.2em;
+  border-radius: 5px;
+  background: var(--waste);
+  color: inherit;
+}
+
+main, .results, .machines {
+  display: grid;
+  grid-template-columns: minmax(0, 1fr);
+  align-content: start;
+  gap: 0.85rem;
+}
+
+@media (min-width: 44rem) {
+  .machines { grid-template-columns: repeat(2, minmax(0, 1fr)) }
+}

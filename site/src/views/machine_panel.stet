@@ -1,0 +1,53 @@
+// All that the page shows of the record on one machine.
+import ../rules/field { Field }
+import ../rules/layout { Layout, lay_out }
+import ../rules/machine { Machine, memory_for, slab_for }
+import ../rules/pair { Side }
+import ../wording { machine_name, memory }
+import ../workspace
+import ./map_view { ByteMap }
+
+pub view MachinePanel(fields: [Field], side: Side) {
+  live machine = workspace.record.machines.at(side)
+  live name = machine_name(workspace.record, side)
+  live layout = lay_out(fields, side)
+
+  <section class="panel machine-{side.name}" aria-label={@name}>
+    <header>
+      <h2>{@name}</h2>
+      <p class="muted">"{@machine.line_size} B lines, {@machine.page_size / 1024} KiB pages"</p>
+    </header>
+    if fields.is_empty() {
+      <p class="empty">"Add a field, and its bytes will show here."</p>
+    } else {
+      <Figures layout={@layout} machine={@machine}/>
+      <ByteMap
+        fields={fields}
+        layout={@layout}
+        start={0}
+        line_size={@machine.line_size}
+        label="Byte map on {@name}"
+      />
+    }
+  </section>
+}
+
+view Figures(layout: Layout, machine: Machine) {
+  slab = slab_for(layout.size, machine.page_size)
+  padding = layout.padding()
+
+  <dl class="figures">
+    <div><dt>"fields"</dt><dd>{(layout.size - padding).with_commas()}</dd></div>
+    <div class="plus wasted"><dt>"padding"</dt><dd>{padding.with_commas()}</dd></div>
+    <div class="equals"><dt>"bytes in all"</dt><dd>{layout.size.with_commas()}</dd></div>
+  </dl>
+  <p class="footprint">
+    if slab.pages == 1 {
+      <b>{slab.records.with_commas()}</b>" per page, "
+    } else {
+      <b>{slab.pages.with_commas()}</b>" pages each, "
+    }
+    <b>{memory(memory_for(workspace.record.copies, layout.size, machine.page_size))}</b>
+    " for {workspace.record.copies.with_commas()}"
+  </p>
+}

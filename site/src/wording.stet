@@ -1,0 +1,35 @@
+// How names and numbers are put into words.
+import ./rules/field { Field }
+import ./rules/pair { Side }
+import ./rules/record { Record }
+
+// A name is blank for a moment whenever it's retyped, so each has a stand-in.
+pub fn field_name(field: Field) -> Text { name_or(field.name, "field_{field.id}") }
+
+pub fn machine_name(record: Record, side: Side) -> Text {
+  name_or(record.machines.at(side).name, "Machine {Int(side) + 1}")
+}
+
+fn name_or(name: Str, stand_in: Str) -> Text {
+  if name.is_blank() { stand_in } else { name.trim() }
+}
+
+pub fn counted(count: Int, noun: Str) -> Text {
+  if count == 1 { "1 {noun}" } else { "{count.with_commas()} {noun}s" }
+}
+
+pub fn memory(bytes: Int) -> Text {
+  if bytes < 1024 { return "{bytes} B" }
+  var amount = F64(bytes) / 1024.0
+  for unit in ["KiB", "MiB", "GiB", "TiB", "PiB"] {
+    if amount < 1023.95 { return "{amount.to_fixed(1)} {unit}" }
+    amount /= 1024.0
+  }
+
+  "{amount.to_fixed(1)} EiB"
+}
+
+expect [counted(0, "byte"), counted(1, "byte"), counted(4096, "byte")]
+  == ["0 bytes", "1 byte", "4,096 bytes"]
+
+expect [memory(1023), memory(1536), memory(1_048_575)] == ["1023 B", "1.5 KiB", "1.0 MiB"]
