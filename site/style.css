@@ -16,7 +16,7 @@
   --straddle: light-dark(#d11f2f, #ff6b72);
 }
 
-body { background: var(--paper) }
+html, body { background: var(--paper) }
 
 h2 { font-size: 1.15rem }
 
@@ -47,3 +47,15 @@ h3 {
 @media (max-width: 36rem) {
   .panel { padding: 0.75rem }
 }
+
+/* The small buttons at the end of a field's row. */
+button.toggle {
+  width: 1.6rem;
+  min-width: 0;
+  height: 1.75rem;
+  min-height: 0;
+  padding: 0;
+  color: var(--input);
+}
+
+button.toggle[aria-pressed=true] { background: color-mix(in srgb, currentColor 14%, transparent) }

@@ -22,7 +22,7 @@ mark {
   color: inherit;
 }
 
-main, .results, .machines {
+main, .editor, .results, .machines {
   display: grid;
   grid-template-columns: minmax(0, 1fr);
   align-content: start;
@@ -31,4 +31,8 @@ main, .results, .machines {
 
 @media (min-width: 44rem) {
   .machines { grid-template-columns: repeat(2, minmax(0, 1fr)) }
+}
+
+@media (min-width: 76rem) {
+  main { grid-template-columns: 31rem minmax(0, 1fr) }
 }

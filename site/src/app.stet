@@ -1,5 +1,6 @@
 import widgets/tooltips
 import ./rules/pair { Side }
+import ./views/field_list { FieldList }
 import ./views/legend { Legend }
 import ./views/machine_panel { MachinePanel }
 import ./workspace
@@ -13,6 +14,9 @@ view Page() {
       </hgroup>
     </header>
     <main>
+      <div class="editor">
+        <FieldList/>
+      </div>
       <div class="results">
         <Legend/>
         <div class="machines">

@@ -1,0 +1,11 @@
+// Reads back what the page shows.
+import test_tabs { BrowserTab, css }
+
+// The record's size on each machine.
+pub fn sizes(tab: BrowserTab) -> List<Text> { tab.texts(css(".figures .equals dd")) }
+
+// The names in the editor, from top to bottom.
+pub fn order(tab: BrowserTab) -> Text {
+  rows = tab.count(css(".fields li"))
+  List.filled_by(rows, i => tab.value(css(".fields li:nth-of-type({i + 1}) .name"))).join(" ")
+}
