@@ -6,8 +6,10 @@ import ../rules/pair { Side }
 import ../wording { machine_name, memory }
 import ../workspace
 import ./map_view { ByteMap }
+import ./page_map { PageMap }
 
 pub view MachinePanel(fields: [Field], side: Side) {
+  var chosen_record = 0
   live machine = workspace.record.machines.at(side)
   live name = machine_name(workspace.record, side)
   live layout = lay_out(fields, side)
@@ -20,13 +22,22 @@ pub view MachinePanel(fields: [Field], side: Side) {
     if fields.is_empty() {
       <p class="empty">"Add a field, and its bytes will show here."</p>
     } else {
+      shown = min(@chosen_record, slab_for(@layout.size, @machine.page_size).records - 1)
       <Figures layout={@layout} machine={@machine}/>
       <ByteMap
         fields={fields}
         layout={@layout}
-        start={0}
+        start={shown * @layout.size}
         line_size={@machine.line_size}
         label="Byte map on {@name}"
+      />
+      <PageMap
+        fields={fields}
+        layout={@layout}
+        machine={@machine}
+        name={@name}
+        shown={shown}
+        on.show={@chosen_record = value}
       />
     }
   </section>

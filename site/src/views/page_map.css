@@ -1,0 +1,45 @@
+.page-map {
+  display: grid;
+  gap: 0.5rem;
+  margin-top: 0.25rem;
+  font-size: 0.85rem;
+}
+
+.tiles {
+  display: flex;
+  flex-wrap: wrap;
+  align-items: center;
+  gap: 2px;
+}
+
+.tile, .spare {
+  width: 12px;
+  min-width: 0;
+  height: 12px;
+  min-height: 0;
+  padding: 0;
+  border-radius: 2px;
+}
+
+.tile { background: light-dark(#b9d9d2, #2f5a54) }
+.tile.split { background: linear-gradient(90deg, var(--straddle) 5px, transparent 0 7px, var(--straddle) 0) }
+.tile:hover, .tile.shown { outline: 2px solid var(--foreground); outline-offset: 0 }
+.spare { background: var(--waste) }
+
+.picker {
+  display: grid;
+  grid-template-columns: 1fr 42%;
+  align-items: center;
+  color: var(--muted-foreground);
+}
+
+.picker input { width: 100% }
+
+.straddlers {
+  margin: 0;
+  padding: 0;
+  list-style: none;
+  overflow-wrap: anywhere;
+}
+
+.straddlers b { font-family: var(--mono) }
