@@ -6,7 +6,7 @@ import ../rules/pair { Side }
 import ../wording { machine_name, memory }
 import ../workspace
 import ./map_view { ByteMap }
-import ./page_map { PageMap }
+import ./page_map { PageMap, RecordPicker }
 
 pub view MachinePanel(fields: [Field], side: Side) {
   var chosen_record = 0
@@ -22,8 +22,17 @@ pub view MachinePanel(fields: [Field], side: Side) {
     if fields.is_empty() {
       <p class="empty">"Add a field, and its bytes will show here."</p>
     } else {
-      shown = min(@chosen_record, slab_for(@layout.size, @machine.page_size).records - 1)
+      records = slab_for(@layout.size, @machine.page_size).records
+      shown = min(@chosen_record, records - 1)
       <Figures layout={@layout} machine={@machine}/>
+      // The map's height changes from record to record, so the slider would jump if it were below.
+      <RecordPicker
+        records={records}
+        record_size={@layout.size}
+        name={@name}
+        shown={shown}
+        on.show={@chosen_record = value}
+      />
       <ByteMap
         fields={fields}
         layout={@layout}

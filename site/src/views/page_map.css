@@ -30,7 +30,9 @@
   display: grid;
   grid-template-columns: 1fr 42%;
   align-items: center;
+  margin: -0.35rem 0 -0.6rem;
   color: var(--muted-foreground);
+  font-size: 0.85rem;
 }
 
 .picker input { width: 100% }

@@ -22,7 +22,7 @@ pub view PageMap(
 
   <div class="page-map">
     <h3>{summary(@slab)}</h3>
-    // The slider does for the keyboard what the tiles do for a pointer.
+    // RecordPicker does for the keyboard what the tiles do for a pointer.
     <div class="tiles" aria-hidden="true">
       for nth in 0..min(@slab.records, max_tiles) {
         start = nth * layout.size
@@ -42,19 +42,6 @@ pub view PageMap(
       }
       if @slab.spare > 0 { <span class="spare"></span> }
     </div>
-    if @slab.records > 1 {
-      <div class="picker">
-        <span>"Map of record {shown}, at byte {(shown * layout.size).with_commas()}"</span>
-        <input
-          type="range"
-          aria-label="Record to map on {name}"
-          min="0"
-          max={@slab.records - 1}
-          value={shown}
-          on.input={on.show(value)}
-        />
-      </div>
-    }
     <ul class="straddlers">
       for straddler in @found key straddler.index {
         <li class="danger">
@@ -66,6 +53,21 @@ pub view PageMap(
         <li class="success">"No busy field straddles a line in any record."</li>
       }
     </ul>
+  </div>
+}
+
+pub view RecordPicker(records: Int, record_size: Int, name: Str, shown: Int, on.show: Int) {
+  <div class="picker">
+    <span>"Record {shown}, at byte {(shown * record_size).with_commas()}"</span>
+    <input
+      type="range"
+      aria-label="Record to map on {name}"
+      min="0"
+      max={records - 1}
+      disabled={records == 1}
+      value={shown}
+      on.input={on.show(value)}
+    />
   </div>
 }
 

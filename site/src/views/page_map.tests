@@ -21,8 +21,7 @@ test "each page shows its records, and those in which a busy field straddles" {
 test "a later record is mapped where it lies in the page" {
   tab = open_tab("/")
   tab.type("Record to map on Wren", "2")
-  expect tab.texts(css(".picker span"))
-    == ["Map of record 0, at byte 0", "Map of record 2, at byte 144"]
+  expect tab.texts(css(".picker span")) == ["Record 0, at byte 0", "Record 2, at byte 144"]
   expect tab.texts(css(".machine-right .line-name")) == ["line 4", "line 5", "line 6"]
   expect tab.count(css(".machine-right .piece.straddling")) == 3
   tab.click(css(".machine-left .tile:nth-child(2)"))
@@ -33,7 +32,7 @@ test "the map falls back to the last record when fewer fit" {
   tab = open_tab("/")
   tab.type("Record to map on Wren", "55")
   tab.type("Count of address", "400")
-  expect tab.texts(css(".machine-right .picker span")) == ["Map of record 1, at byte 1,656"]
+  expect tab.texts(css(".machine-right .picker span")) == ["Record 1, at byte 1,656"]
   expect tab.texts(css(".machine-right .straddlers li"))
     == ["address is longer than a line, so it always straddles."]
 }
