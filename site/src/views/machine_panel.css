@@ -1,18 +1,15 @@
 header {
   display: flex;
   align-items: center;
+  justify-content: space-between;
   gap: 0.6rem;
+  margin: -0.25rem -0.4rem -0.25rem 0;
 }
 
 header h2 {
   overflow: hidden;
   text-overflow: ellipsis;
   white-space: nowrap;
-}
-
-header p {
-  flex: 1 0 auto;
-  font-size: 0.8rem;
 }
 
 .figures {

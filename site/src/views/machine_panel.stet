@@ -5,6 +5,7 @@ import ../rules/machine { Machine, memory_for, slab_for }
 import ../rules/pair { Side }
 import ../wording { machine_name, memory }
 import ../workspace
+import ./machine_settings { MachineSettings }
 import ./map_view { ByteMap }
 import ./page_map { PageMap, RecordPicker }
 
@@ -17,7 +18,7 @@ pub view MachinePanel(fields: [Field], side: Side) {
   <section class="panel machine-{side.name}" aria-label={@name}>
     <header>
       <h2>{@name}</h2>
-      <p class="muted">"{@machine.line_size} B lines, {@machine.page_size / 1024} KiB pages"</p>
+      <MachineSettings side={side}/>
     </header>
     if fields.is_empty() {
       <p class="empty">"Add a field, and its bytes will show here."</p>
