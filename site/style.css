@@ -18,6 +18,8 @@
 
 html, body { background: var(--paper) }
 
+.panel :is(h2, h3, p) { margin: 0 }
+
 h2 { font-size: 1.15rem }
 
 h3 {

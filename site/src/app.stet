@@ -1,5 +1,6 @@
 import widgets/tooltips
 import ./rules/pair { Side }
+import ./views/advice { Advice }
 import ./views/field_list { FieldList }
 import ./views/legend { Legend }
 import ./views/machine_panel { MachinePanel }
@@ -18,12 +19,15 @@ view Page() {
         <FieldList/>
       </div>
       <div class="results">
-        <Legend/>
+        if not workspace.record.fields.is_empty() {
+          <Advice record={workspace.record} suggestion={workspace.suggestion}/>
+        }
         <div class="machines">
           for side in Side.all {
-            <MachinePanel fields={workspace.record.fields} side={side}/>
+            <MachinePanel fields={workspace.shown_fields} side={side}/>
           }
         </div>
+        <Legend/>
       </div>
     </main>
     <tooltips.Tooltips/>

@@ -1,8 +1,9 @@
 // Finds the busy fields that straddle a cache line. A field can be safe in a page's first record
 // and straddle in its second, since records start at different places in a line.
 import ./field { Field }
-import ./layout { Layout, Slot }
+import ./layout { Layout, Slot, lay_out }
 import ./machine { LineSize, Machine, slab_for }
+import ./pair { Side }
 
 // Whether the field has bytes in two cache lines, when its record starts at the address `start`.
 pub fn straddles(slot: Slot, start: Int, line_size: LineSize) -> Bool {
@@ -24,6 +25,10 @@ pub fn straddlers(fields: [Field], layout: Layout, machine: Machine) -> List<Str
   }
 
   found
+}
+
+pub fn straddles_in_page(fields: [Field], side: Side, machine: Machine) -> Int {
+  straddlers(fields, lay_out(fields, side), machine).sum(straddler => straddler.records)
 }
 
 fn records_straddling(slot: Slot, record_size: Int, machine: Machine) -> Int {

@@ -1,6 +1,6 @@
 // Many orders are equally small. This looks among them for one that's kinder to the cache, and then
 // for one that makes a shorter patch. It moves a field at a time, so it may miss the best.
-import ./cache { straddlers }
+import ./cache { straddles_in_page }
 import ./field { Field }
 import ./layout { lay_out }
 import ./moves { moved_ids }
@@ -44,12 +44,9 @@ fn Candidate.consider(edit self, take fields: List<Field>, record: Record, limit
 }
 
 fn cost_of(record: Record, fields: [Field]) -> Cost {
-  var cost = Cost { bytes: 0, straddles: 0, moves: moved_ids(record.fields, fields).size }
-  for side in Side.all {
-    layout = lay_out(fields, side)
-    cost.bytes += layout.size
-    cost.straddles += straddlers(fields, layout, record.machines.at(side)).sum(it => it.records)
+  Cost {
+    bytes: Side.all.sum(side => lay_out(fields, side).size),
+    straddles: Side.all.sum(side => straddles_in_page(fields, side, record.machines.at(side))),
+    moves: moved_ids(record.fields, fields).size,
   }
-
-  cost
 }

@@ -57,3 +57,15 @@ header h2 {
   background: var(--paper);
   text-align: center;
 }
+
+.previewing {
+  position: relative;
+  border: 1px dashed var(--primary-text);
+}
+
+.previewing > .badge {
+  position: absolute;
+  top: 0;
+  left: 50%;
+  translate: -50% -50%;
+}

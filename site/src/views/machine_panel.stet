@@ -15,7 +15,12 @@ pub view MachinePanel(fields: [Field], side: Side) {
   live name = machine_name(workspace.record, side)
   live layout = lay_out(fields, side)
 
-  <section class="panel machine-{side.name}" aria-label={@name}>
+  <section
+    class="panel machine-{side.name}"
+    class.previewing={workspace.is_previewing}
+    aria-label={@name}
+  >
+    if workspace.is_previewing { <span class="badge primary">"In the suggested order"</span> }
     <header>
       <h2>{@name}</h2>
       <MachineSettings side={side}/>

@@ -1,0 +1,44 @@
+import test_tabs { css, open_tab }
+import ./reading { order, sizes }
+
+with test_tabs
+
+test "the suggestion does what it says" {
+  tab = open_tab("/")
+
+  // Heron goes from 11,765 pages to 9,804, and Wren from 17,858 to 15,625.
+  expect tab.texts(css(".gains p")) == [
+    "Heron 96 → 80 bytes, which frees 15.3 MiB. Straddles per page: 43 → 0.",
+    "Wren 72 → 64 bytes, which frees 8.7 MiB. Straddles per page: 28 → 0.",
+  ]
+  expect tab.is_visible("Move {tab.count(css(".order .tinted"))} fields for a tighter record")
+  offered = tab.texts(css(".order li")).join(" ")
+  tab.click("Use this order")
+  expect order(tab) == offered and offered.starts_with("links refs ")
+  expect sizes(tab) == ["80", "64"] and tab.count(css(".tile.split")) == 0
+  expect tab.is_visible("No order is tighter") and not tab.is_visible("Use this order")
+}
+
+test "a preview changes the maps but not the record, and ends at the next edit" {
+  tab = open_tab("/")
+  before = order(tab)
+  tab.click("Preview")
+  expect sizes(tab) == ["80", "64"] and order(tab) == before
+  expect tab.count(css(".machines .badge")) == 2
+  tab.click("Remove window")
+  expect sizes(tab) == ["88", "68"] and tab.count(css(".machines .badge")) == 0
+}
+
+test "pinned fields stay, even where moving them would save more" {
+  tab = open_tab("/")
+  tab.click("Fixed: owner")
+  tab.click("Use this order")
+  expect order(tab).starts_with("links refs state last_seen ports owner ")
+  expect sizes(tab) == ["88", "64"]
+}
+
+test "with every field pinned, the page says why it has nothing to offer" {
+  tab = open_tab("/")
+  tab.click("Fixed: route")
+  expect tab.is_visible("It takes two fields that aren't pinned to make another order.")
+}
