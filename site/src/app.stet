@@ -4,6 +4,7 @@ import ./views/advice { Advice }
 import ./views/field_list { FieldList }
 import ./views/legend { Legend }
 import ./views/machine_panel { MachinePanel }
+import ./views/new_field { NewField }
 import ./workspace
 
 view Page() {
@@ -17,6 +18,7 @@ view Page() {
     <main>
       <div class="editor">
         <FieldList/>
+        <NewField record={workspace.record}/>
       </div>
       <div class="results">
         if not workspace.record.fields.is_empty() {

@@ -1,0 +1,102 @@
+// Tries out one more field, and says what it would cost before it's added.
+import browser
+import ../rules/field { Field }
+import ../rules/layout { lay_out }
+import ../rules/machine { memory_for }
+import ../rules/pair { Side }
+import ../rules/placement { best_position, size_with }
+import ../rules/record { Record, max_fields }
+import ../rules/samples { Kind }
+import ../wording { counted, field_name, machine_name, memory }
+import ../workspace
+import ./field_boxes { FieldBoxes, Headings }
+
+pub view NewField(record: Record) {
+  var draft = Field { id: record.unused_id(), name: "", shapes: Kind.u16.shapes() }
+  live best = best_position(record, @draft)
+
+  // The draft shows the color that it will have, which goes by its id.
+  task follow_ids {
+    restart on record.unused_id()
+
+    @draft.id = record.unused_id()
+  }
+
+  fn add(position: Size) {
+    workspace.change(it => it.insert(position, Field {
+      ..@draft,
+      id: it.unused_id(),
+      name: field_name(@draft),
+    }))
+
+    @draft.name = ""
+  }
+
+  <section class="panel new-field" aria-label="One more field" tabindex="-1">
+    <h2>"One more field"</h2>
+    if record.is_full() {
+      <p class="muted">"This page holds {max_fields} fields. Remove one to add another."</p>
+    } else {
+      <div class="segmented" role="group" aria-label="Usual sizes">
+        for kind in Kind.all {
+          <button
+            class="small"
+            aria-pressed={@draft.shapes == kind.shapes()}
+            on.click={@draft.shapes = kind.shapes()}
+          >
+            {kind.name}
+          </button>
+        }
+      </div>
+      // Enter presses the first button, which is the best place.
+      <form
+        on.submit={add(
+          if submitted_by(event.handle) == "add-at-end" { record.fields.size } else { @best }
+        )}
+      >
+        <div>
+          <Headings/>
+          <FieldBoxes field={edit @draft} subject="the new field"/>
+        </div>
+        <div class="places">
+          if @best < record.fields.size {
+            <Place record={record} field={@draft} position={@best}/>
+          }
+          <Place record={record} field={@draft} position={record.fields.size} id="add-at-end"/>
+        </div>
+      </form>
+    }
+  </section>
+}
+
+view Place(record: Record, field: Field, position: Size, ...button) {
+  <div class="place">
+    <button ...><span>"Add {place_name(record, position)}"</span></button>
+    for side in Side.all {
+      (before, after) =
+        (lay_out(record.fields, side).size, size_with(record, field, position, side))
+      <p class={if before == after { "success" } else { "warning" }}>
+        <b>{machine_name(record, side)}</b> " {price(record, side, before, after)}"
+      </p>
+    }
+  </div>
+}
+
+// The id of the button that sent a form. Noting that in a var at the click won't do, since a click
+// that changes the page clears a bad number from its box, and the form is then sent after all.
+fn submitted_by(handle: EventHandle) -> Text? {
+  submit = try (try browser.event_of(handle)).as<SubmitEvent>()
+  (try submit.submitter).id
+}
+
+fn place_name(record: Record, position: Size) -> Text {
+  if position == record.fields.size { return "at the end" }
+  if position == 0 { "at the start" } else { "after {field_name(record.fields[position - 1])}" }
+}
+
+fn price(record: Record, side: Side, before: Int, after: Int) -> Text {
+  if before == after { return "free: it uses padding" }
+  page_size = record.machines.at(side).page_size
+  more = memory_for(record.copies, after, page_size) - memory_for(record.copies, before, page_size)
+  "+{counted(after - before, "byte")}, +{memory(more)}"
+}

@@ -1,0 +1,47 @@
+import test_tabs { css, open_tab }
+import ./reading { order, sizes }
+
+with test_tabs
+
+test "a field that fits a hole is free, and Enter adds it there" {
+  tab = open_tab("/")
+
+  // At the end, Heron would go from 11,765 pages to 12,821, and Wren from 17,858 to 18,868.
+  expect tab.texts(css(".place button")) == ["Add after window", "Add at the end"]
+  expect tab.texts(css(".place p")) == [
+    "Heron free: it uses padding",
+    "Wren free: it uses padding",
+    "Heron +8 bytes, +8.3 MiB",
+    "Wren +4 bytes, +3.9 MiB",
+  ]
+  tab.type("Name of the new field", "mark")
+  tab.press("enter")
+  expect order(tab).ends_with("window mark route") and sizes(tab) == ["96", "72"]
+  expect tab.value("Name of the new field") == ""
+}
+
+test "a field can go at the end instead, at the price shown" {
+  tab = open_tab("/")
+  tab.click("Add at the end")
+  expect sizes(tab) == ["104", "76"]
+  tab.click("Add at the end")
+  expect order(tab).ends_with("route field_12 field_13")
+}
+
+test "a usual size fills in both machines, and the new row has all that was entered" {
+  tab = open_tab("/")
+  tab.click("pointer")
+  tab.type("Name of the new field", "peer")
+  tab.type("Count of the new field", "3")
+  tab.click("Busy: the new field")
+  tab.click("Add at the end")
+  expect sizes(tab) == ["120", "84"]
+  expect tab.attribute("Busy: peer", "aria-pressed") == "true"
+}
+
+test "a field with a bad size isn't added" {
+  tab = open_tab("/")
+  tab.type("Size of the new field on Wren", each("0", "", "10000"))
+  tab.click("Add at the end")
+  expect tab.count(css(".fields li")) == 12
+}
