@@ -1,3 +1,4 @@
+import widgets/toasts
 import widgets/tooltips
 import ./rules/pair { Side }
 import ./views/advice { Advice }
@@ -5,15 +6,22 @@ import ./views/field_list { FieldList }
 import ./views/legend { Legend }
 import ./views/machine_panel { MachinePanel }
 import ./views/new_field { NewField }
+import ./views/toolbar { Toolbar }
 import ./workspace
 
 view Page() {
-  <div class="page">
+  <div
+    class="page"
+    on.keydown={toolbar.press(event)}
+    on.focusout={workspace.stop_typing()}
+    on.click={workspace.stop_typing()}
+  >
     <header>
       <hgroup>
         <h1>"Where the " <mark>"Padding"</mark> " Goes"</h1>
         <p>"One record, two machines, and every byte accounted for."</p>
       </hgroup>
+      <Toolbar/>
     </header>
     <main>
       <div class="editor">
@@ -32,6 +40,7 @@ view Page() {
         <Legend/>
       </div>
     </main>
+    <toasts.ToastList/>
     <tooltips.Tooltips/>
   </div>
 }

@@ -1,4 +1,5 @@
 // The record that's being edited, and every way to change it.
+import extra/undo { History }
 import ./rules/field { Field }
 import ./rules/record { Record }
 import ./rules/samples { Sample }
@@ -6,6 +7,8 @@ import ./rules/suggestion { suggest }
 
 pub var record = Sample.connection.record()
 pub var is_previewing = false
+pub var history = History<Record>.new(200)
+var is_typing = false
 
 pub live suggestion = suggest(@record)
 
@@ -15,10 +18,38 @@ pub live shown_fields: List<Field> = if @is_previewing {
   @record.fields
 }
 
+// Makes a change as one step for Undo.
 pub fn change(make_change: fn(edit Record)) {
-  make_change(edit @record)
-  @is_previewing = false
+  stop_typing()
+  type_in(make_change)
+  stop_typing()
 }
+
+// Like `change`, but all that's typed until `stop_typing` is one step.
+pub fn type_in(make_change: fn(edit Record)) {
+  before = copy @record
+  make_change(edit @record)
+  if @record == before { return }
+  if not @is_typing { @history.record(before) }
+  @is_typing = true
+  after_change()
+}
+
+pub fn stop_typing() { @is_typing = false }
+
+pub fn step_back() {
+  stop_typing()
+  if @history.undo(edit @record) { after_change() }
+}
+
+pub fn step_forward() {
+  stop_typing()
+  if @history.redo(edit @record) { after_change() }
+}
+
+fn after_change() { @is_previewing = false }
+
+pub fn open(other: Record) { change(it => it = other) }
 
 pub fn toggle_preview() { @is_previewing = not @is_previewing }
 
@@ -29,5 +60,5 @@ pub fn take_suggestion() {
 
 pub fn set_field(field: Field) {
   position = @record.position_of(field.id) else return
-  change(it => it.fields[position] = field)
+  type_in(it => it.fields[position] = field)
 }

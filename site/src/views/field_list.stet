@@ -49,7 +49,7 @@ view RecordHeading() {
         maxlength="40"
         spellcheck="false"
         value={workspace.record.name}
-        on.input={workspace.change(it => it.name = copy value)}
+        on.input={workspace.type_in(it => it.name = copy value)}
       />
     </label>
     <label>
@@ -57,7 +57,7 @@ view RecordHeading() {
       <input
         inputmode="numeric"
         value={edit @copies}
-        on.input={workspace.change(it => it.copies = @copies)}
+        on.input={workspace.type_in(it => it.copies = @copies)}
       />
     </label>
   </header>

@@ -27,7 +27,7 @@ pub view MachineSettings(side: Side) {
         <input
           maxlength="20"
           value={@machine.name}
-          on.input={workspace.change(it => it.machines.at(side).name = copy value)}
+          on.input={workspace.type_in(it => it.machines.at(side).name = copy value)}
         />
       </label>
       <label>

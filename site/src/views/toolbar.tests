@@ -1,0 +1,43 @@
+import test_tabs { open_tab }
+import ./reading { order, sizes }
+
+with test_tabs
+
+test "all that's typed in one box is one step for Undo" {
+  tab = open_tab("/")
+  tab.type("Count of route", "2")
+  tab.type("Count of route", "20")
+  tab.type("Size of route on Wren", "1")
+  expect sizes(tab) == ["248", "88"]
+  tab.click("Undo")
+  expect sizes(tab) == ["248", "148"]
+  tab.click("Undo")
+  expect tab.value("Count of route") == "1" and tab.is_disabled("Undo")
+  tab.click("Redo")
+  expect tab.value("Count of route") == "20"
+}
+
+test "the keys undo and redo a suggestion" {
+  tab = open_tab("/")
+  before = order(tab)
+  tab.click("Use this order")
+  tab.press("ctrl+z")
+  expect order(tab) == before
+  tab.press("ctrl+shift+z")
+  expect sizes(tab) == ["80", "64"] and tab.is_disabled("Redo")
+}
+
+test "each sample replaces the record, and Undo brings it back" {
+  tab = open_tab("/")
+  tab.type("Copies in memory", "7")
+  (title, expected) = each(
+    ("A queue with a lock on its own line", "448 256"),
+    ("A frame that the machines disagree on", "48 36"),
+    ("An empty record", ""),
+  )
+  tab.click("Start from")
+  tab.click(title)
+  expect sizes(tab).join(" ") == expected and tab.value("Copies in memory") == "1000000"
+  tab.click("Undo")
+  expect sizes(tab) == ["96", "72"] and tab.value("Copies in memory") == "7"
+}
