@@ -1,11 +1,16 @@
 // The record that's being edited, and every way to change it.
+import storage
 import extra/undo { History }
 import ./rules/field { Field }
 import ./rules/record { Record }
 import ./rules/samples { Sample }
 import ./rules/suggestion { suggest }
 
-pub var record = Sample.connection.record()
+live saved =
+  storage.slot("record", Sample.connection.record(), on.outside_change: follow_other_tab())
+
+pub live record = @saved.value
+
 pub var is_previewing = false
 pub var history = History<Record>.new(200)
 var is_typing = false
@@ -27,27 +32,39 @@ pub fn change(make_change: fn(edit Record)) {
 
 // Like `change`, but all that's typed until `stop_typing` is one step.
 pub fn type_in(make_change: fn(edit Record)) {
-  before = copy @record
-  make_change(edit @record)
-  if @record == before { return }
-  if not @is_typing { @history.record(before) }
+  var next = copy @record
+  make_change(edit next)
+  if next == @record { return }
+  if not @is_typing { @history.record(@record) }
   @is_typing = true
-  after_change()
+  save(next)
 }
 
 pub fn stop_typing() { @is_typing = false }
 
 pub fn step_back() {
   stop_typing()
-  if @history.undo(edit @record) { after_change() }
+  var next = copy @record
+  if @history.undo(edit next) { save(next) }
 }
 
 pub fn step_forward() {
   stop_typing()
-  if @history.redo(edit @record) { after_change() }
+  var next = copy @record
+  if @history.redo(edit next) { save(next) }
 }
 
-fn after_change() { @is_previewing = false }
+fn save(next: Record) {
+  @saved.set(next)
+  @is_previewing = false
+}
+
+// Undo would erase the other tab's work.
+fn follow_other_tab() {
+  @history.clear()
+  @is_previewing = false
+  stop_typing()
+}
 
 pub fn open(other: Record) { change(it => it = other) }
 

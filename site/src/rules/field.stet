@@ -1,3 +1,4 @@
+import json { Json }
 import ./pair { Pair, Side }
 
 // These limits keep the memory of a billion records within an Int.
@@ -8,9 +9,9 @@ pub type Alignment = Int
   where it is 1 | 2 | 4 | 8 | 16 | 32 | 64 | 128 | 256 | 512 | 1024 | 2048 | 4096
 
 // What one of a field's items looks like on one machine.
-pub data Shape { size: ItemSize, alignment: Alignment }
+pub data Shape is Json { size: ItemSize, alignment: Alignment }
 
-pub data Field {
+pub data Field is Json {
   key id: Int,
   name: Text,
   shapes: Pair<Shape>,

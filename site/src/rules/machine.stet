@@ -1,4 +1,5 @@
 // An invented machine, and how records fill its memory pages.
+import json { Json }
 
 pub type LineSize = Int where it is 16 | 32 | 64 | 128 | 256
 
@@ -9,7 +10,7 @@ pub type PageSize = Int where it is 4096 | 8192 | 16_384 | 32_768 | 65_536
 // How many times the record exists in memory.
 pub type Copies = Int where 1 <= it <= 1_000_000_000, "There can be from 1 to a billion copies."
 
-pub data Machine { name: Text, line_size: LineSize, page_size: PageSize }
+pub data Machine is Json { name: Text, line_size: LineSize, page_size: PageSize }
 
 // Records lie end to end in a slab, and none is split between two. A slab is one page, unless the
 // record is too large for that. Then it's the fewest pages that hold one record.

@@ -1,7 +1,10 @@
 // The page compares two machines, so most things come in twos.
+import json { Json }
 
 pub type Side = left | right
 pub data Pair<T> { left: T, right: T }
+
+pub Pair<T: Json> is Json
 
 pub fn Pair.at(self, side: Side) -> edit T {
   match side {

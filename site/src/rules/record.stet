@@ -1,4 +1,5 @@
 // The document that's being edited: a record's fields, and the machines that it has to suit.
+import json { Json }
 import ./field { Field }
 import ./machine { Copies, Machine }
 import ./pair { Pair }
@@ -12,8 +13,13 @@ pub type Fields = List<Field>
   }
 
 // The first `fixed` fields are the fixed leading fields, which a suggestion may not move.
-pub data Record { name: Text, fields: Fields, fixed: Size, machines: Pair<Machine>, copies: Copies }
-  where fixed <= fields.size
+pub data Record is Json {
+  name: Text,
+  fields: Fields,
+  fixed: Size,
+  machines: Pair<Machine>,
+  copies: Copies,
+} where fixed <= fields.size
 
 pub fn Record.is_full(self) -> Bool { @fields.size == max_fields }
 

@@ -1,0 +1,39 @@
+import json
+import test_tabs { open_tab }
+import ./views/reading { sizes }
+
+with test_tabs
+
+test "the record is still there after a reload" {
+  tab = open_tab("/")
+  tab.click("Use this order")
+  tab.reload()
+  expect sizes(tab) == ["80", "64"]
+}
+
+test "two tabs keep each other's changes" {
+  (first, second) = (open_tab("/"), open_tab("/"))
+  first.type("Count of route", "2")
+  second.type("Size of route on Wren", "8")
+  expect sizes(first) == ["104", "84"] and first.is_disabled("Undo")
+  first.type("Count of route", "3")
+  expect sizes(second) == ["112", "92"]
+}
+
+test "a saved record that breaks a rule gives way to the sample" {
+  (good, bad) =
+    each((`"fixed":1`, `"fixed":99`), (`"id":1`, `"id":0`), (`"alignment":8`, `"alignment":3`))
+  tab = open_tab("/")
+  tab.store(:local, "record", json.encode(Sample.packet_queue.record()))
+  expect sizes(tab) == ["448", "256"]
+  tab.store(:local, "record", json.encode(Sample.packet_queue.record()).replace(good, bad))
+  tab.reload()
+  expect sizes(tab) == ["96", "72"]
+}
+
+test "the page still works when nothing can be saved" {
+  tab = open_tab("/")
+  tab.set_storage_full(true)
+  tab.click("Use this order")
+  expect sizes(tab) == ["80", "64"]
+}
