@@ -1,6 +1,7 @@
 import widgets/toasts
 import widgets/tooltips
 import ./rules/pair { Side }
+import ./sharing { LinkOpener }
 import ./views/advice { Advice }
 import ./views/field_list { FieldList }
 import ./views/legend { Legend }
@@ -12,6 +13,7 @@ import ./workspace
 view Page() {
   <div
     class="page"
+    role="presentation"
     on.keydown={toolbar.press(event)}
     on.focusout={workspace.stop_typing()}
     on.click={workspace.stop_typing()}
@@ -40,6 +42,7 @@ view Page() {
         <Legend/>
       </div>
     </main>
+    <LinkOpener/>
     <toasts.ToastList/>
     <tooltips.Tooltips/>
   </div>

@@ -2,6 +2,7 @@ import icons { Icon }
 import widgets/menus
 import widgets/shortcuts
 import ../rules/samples { Sample }
+import ../sharing
 import ../workspace
 
 type Step = back | forward
@@ -47,5 +48,6 @@ pub view Toolbar() {
         <menus.MenuItem on.click={workspace.open(sample.record())}>{sample.title}</menus.MenuItem>
       }
     </menus.Menu>
+    <button on.click={sharing.copy_link()}><Icon name={icons.link}/>"Copy link"</button>
   </div>
 }

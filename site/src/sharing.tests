@@ -1,0 +1,32 @@
+import test_tabs { open_tab }
+import ./views/reading { order, sizes }
+
+with test_tabs
+
+test "a copied link opens the same record elsewhere, and only once" {
+  tab = open_tab("/")
+  tab.type("Name of ttl", "süß#?%")
+  tab.click("Use this order")
+  tab.click("Copy link")
+  link = tab.copied() else panic("nothing was copied")
+  friend = open_tab("/#{link.cut('#').1 else panic("no fragment")}", browser: "friend")
+  expect order(friend) == order(tab) and sizes(friend) == ["80", "64"]
+  friend.type("Count of route", "2")
+  friend.reload()
+  expect sizes(friend) == ["88", "68"] and friend.address() == "/"
+}
+
+test "a link asks before it replaces someone's work" {
+  tab = open_tab("/")
+  tab.click("Use this order")
+  tab.visit("/#{fragment_for(Sample.packet_queue.record())}")
+  (answer, size) = each(("Keep mine", "80"), ("Open it", "448"))
+  tab.click(answer)
+  expect sizes(tab)[0] == size and not tab.is_visible("Keep mine")
+}
+
+test "a link that was cut short changes nothing, and says so" {
+  tab = open_tab("/#{fragment_for(Sample.packet_queue.record()).first_bytes(200)}")
+  expect tab.is_visible("That link is damaged, so its record wasn't opened.")
+  expect sizes(tab) == ["96", "72"]
+}
