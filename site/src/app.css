@@ -29,6 +29,8 @@ main, .editor, .results, .machines {
   gap: 0.85rem;
 }
 
+.details { grid-column: 1 / -1 }
+
 @media (min-width: 44rem) {
   .machines { grid-template-columns: repeat(2, minmax(0, 1fr)) }
 }

@@ -3,6 +3,7 @@ import widgets/tooltips
 import ./rules/pair { Side }
 import ./sharing { LinkOpener }
 import ./views/advice { Advice }
+import ./views/details { Details }
 import ./views/field_list { FieldList }
 import ./views/legend { Legend }
 import ./views/machine_panel { MachinePanel }
@@ -41,6 +42,11 @@ view Page() {
         </div>
         <Legend/>
       </div>
+      if not workspace.record.fields.is_empty() {
+        <div class="details">
+          <Details record={workspace.record} order={workspace.shown_fields}/>
+        </div>
+      }
     </main>
     <LinkOpener/>
     <toasts.ToastList/>

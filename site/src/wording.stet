@@ -6,6 +6,8 @@ import ./rules/record { Record }
 // A name is blank for a moment whenever it's retyped, so each has a stand-in.
 pub fn field_name(field: Field) -> Text { name_or(field.name, "field_{field.id}") }
 
+pub fn record_name(record: Record) -> Text { name_or(record.name, "record") }
+
 pub fn machine_name(record: Record, side: Side) -> Text {
   name_or(record.machines.at(side).name, "Machine {Int(side) + 1}")
 }
