@@ -37,6 +37,7 @@ header input:invalid { outline: 2px solid var(--destructive) }
   min-width: 0;
 }
 
+.lit :global(input.name) { border-color: var(--foreground) }
 .pin[aria-pressed=true] { color: var(--primary-text) }
 
 @media (max-width: 36rem) {

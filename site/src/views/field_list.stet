@@ -5,6 +5,7 @@ import ../rules/field { Field }
 import ../wording { field_name }
 import ../workspace
 import ./field_boxes { FieldBoxes, Headings }
+import ./spotlight
 
 pub view FieldList() {
   <section class="panel" aria-label="The record" tabindex="-1">
@@ -75,7 +76,12 @@ view FieldRow(field: Field) {
     @draft = field
   }
 
-  <div class="field-row">
+  <div
+    class="field-row"
+    class.lit={spotlight.is_lit(field.id)}
+    on.pointerenter={spotlight.light(field.id)}
+    on.pointerleave={spotlight.clear()}
+  >
     <FieldBoxes field={edit @draft} subject={@name} on.revise={workspace.set_field(@draft)}/>
     <div class="row-buttons">
       <button

@@ -82,3 +82,10 @@
   box-shadow: inset 0 0 0 2.5px var(--straddle);
   font-weight: 700;
 }
+
+.one-byte {
+  gap: 0;
+  font-size: 0.62rem;
+}
+
+.lit { outline: 2px solid var(--foreground) }

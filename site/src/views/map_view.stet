@@ -6,6 +6,7 @@ import ../rules/field { Field }
 import ../rules/layout { Layout, Slot }
 import ../rules/machine { LineSize }
 import ../wording { counted, field_name }
+import ./spotlight
 import ./tint { hue_of }
 
 // A piece that stands for more rows than this is drawn shorter than it is.
@@ -51,10 +52,14 @@ view FieldPiece(piece: Piece, field: Field, slot: Slot, is_split: Bool) {
 
   <span
     class="piece tinted"
+    class.lit={spotlight.is_lit(field.id)}
+    class.one-byte={length == 1}
     class.straddling={field.is_busy and is_split}
     style.--span={columns_in(piece)}
     style.--hue={hue_of(field)}
     data-tip="{field_name(field)}: {counted(slot.end - slot.offset, "byte")} at offset {slot.offset}"
+    on.pointerenter={spotlight.light(field.id)}
+    on.pointerleave={spotlight.clear()}
   >
     if field.is_busy { <Icon name={icons.flame}/> }
     <span>{field_name(field)}</span>

@@ -1,4 +1,4 @@
-import test_tabs { css, open_tab }
+import test_tabs { css, open_tab, wait }
 
 with test_tabs
 
@@ -16,4 +16,25 @@ test "a busy field is marked only on the machine where it straddles" {
   tab = open_tab("/")
   expect tab.texts(css(".machine-left .piece.straddling")) == ["address", "address", "address"]
   expect tab.count(css(".machine-right .piece.straddling")) == 0
+}
+
+test "each piece is as wide as its bytes" {
+  tab = open_tab("/")
+  row = ".machine-left .cache-line:nth-of-type(2) .byte-row:nth-of-type(2)"
+  for i, bytes in [4, 1, 3] {
+    style = tab.attribute(css("{row} > :nth-child({i + 2})"), "style") else panic("no style")
+    expect style.contains("--span: {bytes};")
+  }
+}
+
+test "pointing at a field lights it up in the editor and on both machines" {
+  tab = open_tab("/")
+  tab.hover("Name of owner")
+  expect tab.texts(css(".piece.lit")) == ["owner", "owner"]
+  tab.hover(css(".machine-right .piece", text: "sent"))
+  expect tab.value(css(".field-row.lit .name")) == "sent"
+  wait(1s)
+  expect tab.is_visible("sent: 8 bytes at offset 56")
+  tab.hover(css("h1"))
+  expect tab.count(css(".lit")) == 0
 }
