@@ -18,6 +18,9 @@
 
 html, body { background: var(--paper) }
 
+/* A box that gets the focus is scrolled clear of the summary bar. */
+html { scroll-padding-bottom: 5.5rem }
+
 .panel :is(h2, h3, p) { margin: 0 }
 
 h2 { font-size: 1.15rem }

@@ -30,11 +30,8 @@ main, .editor, .results, .machines {
 }
 
 .details { grid-column: 1 / -1 }
+.machines { grid-template-columns: repeat(auto-fit, minmax(min(19.5rem, 100%), 1fr)) }
 
-@media (min-width: 44rem) {
-  .machines { grid-template-columns: repeat(2, minmax(0, 1fr)) }
-}
-
-@media (min-width: 76rem) {
+@media (min-width: 56rem) {
   main { grid-template-columns: 31rem minmax(0, 1fr) }
 }

@@ -8,6 +8,7 @@ import ./views/field_list { FieldList }
 import ./views/legend { Legend }
 import ./views/machine_panel { MachinePanel }
 import ./views/new_field { NewField }
+import ./views/summary_bar { SummaryBar }
 import ./views/toolbar { Toolbar }
 import ./workspace
 
@@ -46,6 +47,7 @@ view Page() {
         <div class="details">
           <Details record={workspace.record} order={workspace.shown_fields}/>
         </div>
+        <SummaryBar record={workspace.record} fields={workspace.shown_fields}/>
       }
     </main>
     <LinkOpener/>

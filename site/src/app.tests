@@ -11,3 +11,11 @@ test "the first screen adds up the sample on both machines" {
   expect tab.texts(css(".footprint"))
     == ["85 per page, 91.9 MiB for 1,000,000", "56 per page, 69.8 MiB for 1,000,000"]
 }
+
+test "the page fits a phone, where a bar keeps both sizes in sight" {
+  tab = open_tab("/")
+  tab.resize(360, 740)
+  expect not tab.overflows_horizontally(css("html"))
+  tab.click("Remove state")
+  expect tab.texts(css(".summary-bar p")) == ["Heron 96 B, 20 wasted", "Wren 68 B, 8 wasted"]
+}

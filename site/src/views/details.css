@@ -1,4 +1,4 @@
-.offsets { --background: var(--card) }
+.offsets :global(:is(th, td)) { background: var(--card) }
 .offsets :global(:is(th, td):last-child) { padding-right: 0.75rem }
 
 .offsets :global(td) {

@@ -5,7 +5,7 @@
 
 .ruler, .byte-row {
   display: grid;
-  grid-template-columns: var(--gutter, 2.3rem) repeat(8, minmax(0, 1fr));
+  grid-template-columns: calc(var(--digits) * 1ch + 6px) repeat(8, minmax(0, 1fr));
   gap: 2px;
 }
 
@@ -67,7 +67,7 @@
   letter-spacing: -0.03em;
 }
 
-.piece small { color: inherit }
+.piece small { color: inherit; font: inherit }
 
 .padding { background: var(--waste) }
 

@@ -13,7 +13,9 @@ import ./tint { hue_of }
 const tallest_piece = 3
 
 pub view ByteMap(fields: [Field], layout: Layout, start: Int, line_size: LineSize, label: Str) {
-  <div class="byte-map" role="img" aria-label={label}>
+  last_address = "{start + layout.size}"
+
+  <div class="byte-map" role="img" aria-label={label} style.--digits={max(last_address.size, 4)}>
     <div class="ruler">
       <span></span>
       for byte in 0..row_size { <span>"+{byte}"</span> }

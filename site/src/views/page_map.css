@@ -22,7 +22,12 @@
 }
 
 .tile { background: light-dark(#b9d9d2, #2f5a54) }
-.tile.split { background: linear-gradient(90deg, var(--straddle) 5px, transparent 0 7px, var(--straddle) 0) }
+
+/* The slash tells these apart for someone who can't see red. */
+.tile.split {
+  background: linear-gradient(135deg, var(--straddle) 45%, var(--card) 0 55%, var(--straddle) 0);
+}
+
 .tile:hover, .tile.shown { outline: 2px solid var(--foreground); outline-offset: 0 }
 .spare { background: var(--waste) }
 
