@@ -5,10 +5,6 @@ import ./layout { lay_out }
 import ./pair { Side }
 import ./record { Record }
 
-pub fn size_with(record: Record, field: Field, position: Size, side: Side) -> Int {
-  lay_out(with_field(record.fields, field, position), side).size
-}
-
 // Of the places that add the fewest bytes, this takes the one with the fewest straddles, then the
 // one that changes the fewest offsets, and then the last.
 pub fn best_position(record: Record, field: Field) -> Size {
@@ -42,6 +38,6 @@ fn cost_at(record: Record, field: Field, position: Size) -> Cost {
   cost
 }
 
-fn with_field(fields: [Field], field: Field, position: Size) -> List<Field> {
+pub fn with_field(fields: [Field], field: Field, position: Size) -> List<Field> {
   fields[..position] + [field] + fields[position..]
 }

@@ -29,7 +29,7 @@ test "no other place makes a smaller record" (sketches: [Sketch; 7]) {
   for position in 1..=6 {
     var grown = copy record
     grown.insert(position, fields[0])
-    expect Side.all.sum(side => size_with(record, fields[0], best, side))
+    expect Side.all.sum(side => lay_out(with_field(record.fields, fields[0], best), side).size)
       <= Side.all.sum(side => lay_out(grown.fields, side).size)
   }
 }

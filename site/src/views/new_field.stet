@@ -1,10 +1,11 @@
 // Tries out one more field, and says what it would cost before it's added.
 import browser
+import ../rules/cache { straddles_in_page }
 import ../rules/field { Field }
 import ../rules/layout { lay_out }
 import ../rules/machine { memory_for }
 import ../rules/pair { Side }
-import ../rules/placement { best_position, size_with }
+import ../rules/placement { best_position, with_field }
 import ../rules/record { Record, max_fields }
 import ../rules/samples { Kind }
 import ../wording { counted, field_name, machine_name, memory }
@@ -48,10 +49,10 @@ pub view NewField(record: Record) {
           </button>
         }
       </div>
-      // Enter presses the first button, which is the best place.
+      // Enter presses the first button, so fields that are typed in one by one keep their order.
       <form
         on.submit={add(
-          if submitted_by(event.handle) == "add-at-end" { record.fields.size } else { @best }
+          if submitted_by(event.handle) == "add-at-best" { @best } else { record.fields.size }
         )}
       >
         <div>
@@ -59,10 +60,10 @@ pub view NewField(record: Record) {
           <FieldBoxes field={edit @draft} subject="the new field"/>
         </div>
         <div class="places">
+          <Place record={record} field={@draft} position={record.fields.size}/>
           if @best < record.fields.size {
-            <Place record={record} field={@draft} position={@best}/>
+            <Place record={record} field={@draft} position={@best} id="add-at-best"/>
           }
-          <Place record={record} field={@draft} position={record.fields.size} id="add-at-end"/>
         </div>
       </form>
     }
@@ -70,13 +71,20 @@ pub view NewField(record: Record) {
 }
 
 view Place(record: Record, field: Field, position: Size, ...button) {
+  live grown = with_field(record.fields, field, position)
+
   <div class="place">
     <button ...><span>"Add {place_name(record, position)}"</span></button>
     for side in Side.all {
-      (before, after) =
-        (lay_out(record.fields, side).size, size_with(record, field, position, side))
+      machine = record.machines.at(side)
+      (before, after) = (lay_out(record.fields, side).size, lay_out(@grown, side).size)
+      straddles =
+        straddles_in_page(@grown, side, machine) - straddles_in_page(record.fields, side, machine)
       <p class={if before == after { "success" } else { "warning" }}>
         <b>{machine_name(record, side)}</b> " {price(record, side, before, after)}"
+        if straddles > 0 {
+          <span class="danger">", +{counted(straddles, "straddle")} per page"</span>
+        }
       </p>
     }
   </div>

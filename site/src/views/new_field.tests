@@ -3,19 +3,20 @@ import ./reading { order, sizes }
 
 with test_tabs
 
-test "a field that fits a hole is free, and Enter adds it there" {
+test "a field that fits a hole is free there" {
   tab = open_tab("/")
 
   // At the end, Heron would go from 11,765 pages to 12,821, and Wren from 17,858 to 18,868.
-  expect tab.texts(css(".place button")) == ["Add after window", "Add at the end"]
+  // Wren has 28 straddles now, and would have 20 of address, 7 of last_seen and 7 of sent.
+  expect tab.texts(css(".place button")) == ["Add at the end", "Add after window"]
   expect tab.texts(css(".place p")) == [
+    "Heron +8 bytes, +8.3 MiB",
+    "Wren +4 bytes, +3.9 MiB, +6 straddles per page",
     "Heron free: it uses padding",
     "Wren free: it uses padding",
-    "Heron +8 bytes, +8.3 MiB",
-    "Wren +4 bytes, +3.9 MiB",
   ]
   tab.type("Name of the new field", "mark")
-  tab.press("enter")
+  tab.click("Add after window")
   expect order(tab).ends_with("window mark route") and sizes(tab) == ["96", "72"]
   expect tab.value("Name of the new field") == ""
 }
@@ -44,4 +45,25 @@ test "a field with a bad size isn't added" {
   tab.type("Size of the new field on Wren", each("0", "", "10000"))
   tab.click("Add at the end")
   expect tab.count(css(".fields li")) == 12
+}
+
+test "fields that are typed in with Enter keep their order, holes and all" {
+  tab = open_tab("/")
+  tab.click("Start from")
+  tab.click("An empty record")
+  for (name, kind) in [("a", "u8"), ("b", "u64"), ("c", "u8")] {
+    tab.click(kind)
+    tab.type("Name of the new field", name)
+    tab.press("enter")
+  }
+
+  expect order(tab) == "a b c" and sizes(tab) == ["24", "16"]
+}
+
+test "a place that makes busy fields straddle says so" {
+  tab = open_tab("/")
+  tab.click("Use this order")
+
+  // With 88 bytes to a record, address straddles in one of every eight, of the page's 93.
+  expect tab.texts(css(".place p"))[0] == "Heron +8 bytes, +7.4 MiB, +12 straddles per page"
 }
