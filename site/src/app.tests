@@ -1,4 +1,9 @@
+import json
 import test_tabs { css, open_tab }
+import ./rules/field { Field }
+import ./rules/helpers { plain }
+import ./rules/record { Record }
+import ./rules/samples { Sample }
 
 with test_tabs
 
@@ -18,4 +23,32 @@ test "the page fits a phone, where a bar keeps both sizes in sight" {
   expect not tab.overflows_horizontally(css("html"))
   tab.click("Remove state")
   expect tab.texts(css(".summary-bar p")) == ["Heron 96 B, 20 wasted", "Wren 68 B, 8 wasted"]
+}
+
+test "the largest record adds up, and takes no more fields" {
+  set_time_limit(120s)
+  fields =
+    List.filled_by(64, id => Field { ..plain("f{id}", 9999, 4096, count: 9999, is_busy: true), id })
+  tab = open_tab("/")
+  tab.store(:local, "record", json.encode(Record {
+    ..Sample.blank.record(),
+    fields,
+    copies: 1_000_000_000,
+  }))
+
+  // Each field is 99,980,001 bytes, which rounds up to 24,410 times 4,096.
+  expect tab.texts(css(".machine-right .figures dd"))
+    == ["6,398,720,064", "214,976", "6,398,935,040"]
+  expect tab.texts(css(".machine-right .footprint b")) == ["1,562,240", "5.6 EiB"]
+  expect tab.count(css(".offsets .tinted")) == 64
+  expect tab.is_visible("This page holds 64 fields. Remove one to add another.")
+  tab.click("Remove f7")
+  tab.click("Add at the end")
+  expect tab.count(css(".fields li")) == 64
+}
+
+test "random use never breaks the page" {
+  set_time_limit(5m)
+  tab = open_tab("/")
+  tab.run_random_steps(120)
 }

@@ -1,4 +1,7 @@
+import json
 import test_tabs { css, open_tab }
+import ../rules/helpers { plain }
+import ../rules/samples { Sample }
 import ./reading { order, sizes }
 
 with test_tabs
@@ -41,4 +44,19 @@ test "with every field pinned, the page says why it has nothing to offer" {
   tab = open_tab("/")
   tab.click("Fixed: route")
   expect tab.is_visible("It takes two fields that aren't pinned to make another order.")
+}
+
+test "a record with no padding can still be offered fewer straddles" {
+  fields = [plain("a", 56, 8), plain("b", 16, 8, is_busy: true), plain("c", 56, 8)]
+  tab = open_tab("/")
+  tab.store(:local, "record", json.encode(Record { ..Sample.blank.record(), fields, fixed: 1 }))
+  expect tab.is_visible("Move 1 field for fewer straddles")
+  expect tab.texts(css(".gains p"))[1] == "Wren stays at 128 bytes. Straddles per page: 32 → 0."
+}
+
+test "a search that was cut short doesn't say that no order is tighter" {
+  record = Sample.connection.record()
+  unsure = Suggestion { fields: record.fields, is_smallest: false }
+  expect headline(record, unsure, 0) == "No tighter order was found"
+  expect why_no_offer(record, unsure).ends_with("a tighter one may still exist.")
 }

@@ -24,3 +24,10 @@ test "a machine's text can be copied" {
   expect text.starts_with("connection on Wren\n") and text.ends_with("72 bytes, with 11 of padding")
   expect text.contains("    36     16  address (straddles in 28 of 56)\n")
 }
+
+test "the last field's padding is the tail" {
+  tab = open_tab("/")
+  tab.click("Remove route")
+  expect tab.texts(css(".offsets tbody tr:last-child td"))
+    == ["window", "80", "2", "6", "64", "2", "2"]
+}

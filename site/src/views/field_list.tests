@@ -79,3 +79,18 @@ test "every field can be removed" {
   expect tab.is_visible("This record has no fields yet.")
   expect tab.count(css(".machines .empty")) == 2
 }
+
+test "a count that's typed past its limit doesn't leave its first digits behind" {
+  tab = open_tab("/")
+  tab.type("Count of route", "1234")
+  tab.press("5")
+  tab.focus("Record")
+  expect tab.value("Count of route") == "1" and sizes(tab) == ["96", "72"]
+}
+
+test "a field that's dragged down lands where it was dropped" {
+  tab = open_tab("/")
+  tab.drag(css(".fields li:nth-of-type(2) > button"), css(".fields li:nth-of-type(4) > button"))
+  expect order(tab).starts_with("links state last_seen refs ports")
+  expect tab.count(css(".pin[aria-pressed=true]")) == 1
+}
