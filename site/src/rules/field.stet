@@ -21,9 +21,14 @@ pub data Field is Json {
 
 // An array's items lie end to end, so only the field as a whole is aligned.
 pub fn Field.bytes(self, side: Side) -> Int {
+  claim result == @count * (if side == :left { @shapes.left.size } else { @shapes.right.size })
   claim result >= 1
 
   @shapes.at(side).size * @count
 }
 
-pub fn Field.alignment(self, side: Side) -> Alignment { @shapes.at(side).alignment }
+pub fn Field.alignment(self, side: Side) -> Alignment {
+  claim result == if side == :left { @shapes.left.alignment } else { @shapes.right.alignment }
+
+  @shapes.at(side).alignment
+}

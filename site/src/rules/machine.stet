@@ -37,6 +37,11 @@ pub fn slab_for(record_size: Int, page_size: PageSize) -> Slab {
 
 // The bytes of all the pages that this many records need.
 pub fn memory_for(copies: Copies, record_size: Int, page_size: PageSize) -> Int {
+  require record_size >= 0
+
+  // Nobody is promised less memory than the records themselves take.
+  claim result >= copies * record_size
+
   if record_size == 0 { return 0 }
   slab = slab_for(record_size, page_size)
   copies.ceil_div(slab.records) * slab.pages * page_size
