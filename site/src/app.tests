@@ -23,6 +23,12 @@ test "the page fits a phone, where a bar keeps both sizes in sight" {
   expect not tab.overflows_horizontally(css("html"))
   tab.click("Remove state")
   expect tab.texts(css(".summary-bar p")) == ["Heron 96 B, 20 wasted", "Wren 68 B, 8 wasted"]
+
+  // Heron's strip starts with links, refs, a hole and last_seen.
+  for (child, bytes) in [(2, 16), (4, 4), (5, 4), (6, 8)] {
+    span = css(".summary-bar > :first-child .strip > :nth-child({child})")
+    expect tab.attribute(span, "style")?.contains("flex-grow: {bytes};") == true
+  }
 }
 
 test "the largest record adds up, and takes no more fields" {

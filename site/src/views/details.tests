@@ -31,3 +31,9 @@ test "the last field's padding is the tail" {
   expect tab.texts(css(".offsets tbody tr:last-child td"))
     == ["window", "80", "2", "6", "64", "2", "2"]
 }
+
+test "the table follows a preview" {
+  tab = open_tab("/")
+  tab.click("Preview")
+  expect tab.texts(css(".offsets .tinted")) == tab.texts(css(".order li"))
+}

@@ -44,3 +44,13 @@ test "a page with no straddles says so" {
     == ["No busy field straddles a line in any record."]
   expect tab.count(css(".tile.split")) == 0
 }
+
+test "a field that's exactly a line long is safe where it starts one" {
+  tab = open_tab("/")
+  tab.type("Count of address", "8")
+  tab.type("Count of route", "2")
+
+  // Wren has 44 records of 72 + 16 + 4 bytes, and address starts a line in records 1, 9, … 41.
+  expect tab.texts(css(".machine-right .straddlers li"))
+    .has("address straddles a line in 38 of 44 records.")
+}
