@@ -47,4 +47,7 @@ test "the check never has to turn a proposal down" (sketches: List<Sketch>, fixe
   found = smallest_order(fields, record.fixed)
   expect Side.all.sum(side => lay_out(proposal.fields, side).size)
     <= Side.all.sum(side => lay_out(found.fields, side).size)
+
+  // The user gets that order, and is told that none is tighter only if the search said so.
+  expect suggest(record) == Suggestion { fields: proposal.fields, is_smallest: found.is_smallest }
 }
