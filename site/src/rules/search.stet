@@ -70,24 +70,58 @@ fn Search.extend(edit self, ends: Pair<Int>, unplaced: Pair<Int>) {
     field = copy @groups[index].fields[@groups[index].placed]
     @groups[index].placed += 1
     @order.push(field)
-    @extend(
-      both(side => round_up(ends.at(side), field.alignment(side)) + field.bytes(side)),
-      both(side => unplaced.at(side) - field.bytes(side)),
-    )
+    @extend(ends_after(field, ends), both(side => unplaced.at(side) - field.bytes(side)))
     _ = @order.pop()
     @groups[index].placed -= 1
   }
 }
 
 // The groups that have a field left, by the holes that it would leave, and then strictest first.
+// A long record has too few steps to take back an early choice. So a field that would run past a
+// good place for the strictest one comes last, or else those would pile up at the end, with nothing
+// left to put between them.
 fn Search.snuggest_first(self, ends: Pair<Int>) -> List<Int> {
-  var ranked = List<(Int, Int, Int)>()
+  strictest = @strictest_unplaced()
+  wasted_now = holes_before(strictest, ends)
+  var ranked = List<Rank>()
   for index, group in @groups {
     field = group.fields.get(group.placed) else continue
-    offsets = both(side => round_up(ends.at(side), field.alignment(side)))
-    strictness = field.alignment(:left) + field.alignment(:right)
-    ranked.push((offsets.left + offsets.right, -strictness, index))
+    holes = holes_before(field, ends)
+    wasted_later = holes + holes_before(strictest, ends_after(field, ends))
+    laxness = strictness(strictest) - strictness(field)
+    ranked.push(Rank {
+      overshoots: laxness > 0 and wasted_later > wasted_now,
+      holes,
+      laxness,
+      wasted_later,
+      index,
+    })
   }
 
-  ranked.sorted().map(rank => rank.2)
+  ranked.sorted().map(rank => rank.index)
+}
+
+// Less is better, and the fields are in order of importance.
+data Rank { overshoots: Bool, holes: Int, laxness: Int, wasted_later: Int, index: Int }
+Rank is Ordered
+
+fn Search.strictest_unplaced(self) -> read Field {
+  group = @groups.max_by(it => if it.placed < it.fields.size {
+    strictness(it.fields[0])
+  } else {
+    0
+  }) else panic("no field is left")
+
+  group.fields[0]
+}
+
+fn strictness(field: Field) -> Int { field.alignment(:left) + field.alignment(:right) }
+
+fn holes_before(field: Field, ends: Pair<Int>) -> Int {
+  holes = both(side => round_up(ends.at(side), field.alignment(side)) - ends.at(side))
+  holes.left + holes.right
+}
+
+fn ends_after(field: Field, ends: Pair<Int>) -> Pair<Int> {
+  both(side => round_up(ends.at(side), field.alignment(side)) + field.bytes(side))
 }

@@ -1,8 +1,10 @@
+import random
 import ./cache { straddlers }
 import ./field { Shape }
 import ./helpers { Sketch, fields_of, plain }
 import ./moves { moved_ids }
-import ./samples { Sample }
+import ./pair { Pair, both }
+import ./samples { Kind, Sample }
 
 fn record_of(fields: [Field], fixed: Size = 0) -> Record {
   Record { ..Sample.blank.record(), fields, fixed }
@@ -50,4 +52,98 @@ test "the check never has to turn a proposal down" (sketches: List<Sketch>, fixe
 
   // The user gets that order, and is told that none is tighter only if the search said so.
   expect suggest(record) == Suggestion { fields: proposal.fields, is_smallest: found.is_smallest }
+}
+
+// From here on, records are as long as real ones, so the limits on steps and work come into play.
+type Length = Int where 20 <= it <= 64
+
+// Integers and pointers, some of them in arrays.
+fn usual_fields(seed: Int, length: Length) -> List<Field> {
+  var rng = random.new(seed)
+  List.filled_by(length, id => Field {
+    id,
+    name: "f{id}",
+    shapes: Kind.all[rng.below(Kind.all.size)].shapes(),
+    count: if rng.chance(0.2) { rng.between(2, 20) } else { 1 },
+    is_busy: rng.chance(0.25),
+  })
+}
+
+// A small lock that starts a cache line.
+const lock = Pair {
+  left: Shape { size: 4, alignment: 64 },
+  right: Shape { size: 4, alignment: 32 },
+}
+
+fn padding_in(fields: [Field]) -> Int { Side.all.sum(side => lay_out(fields, side).padding()) }
+
+test "a long record of usual fields gets as small as its bytes allow" (seed: u32, length: Length) {
+  set_time_limit(120s)
+  suggestion = suggest(record_of(usual_fields(seed, length)))
+  expect suggestion.is_smallest
+  for side in Side.all {
+    layout = lay_out(suggestion.fields, side)
+    expect layout.padding() < layout.alignment
+  }
+}
+
+test "a long record fills the hole after its pinned fields" {
+  // Bytes and words take turns, and the pins leave one hole of 7 bytes that can't be filled.
+  fields = List.filled_by(64, id => {
+    size = if id % 2 == 0 or id == 63 { 1 } else { 8 }
+    Field { ..plain("f{id}", size, size), id }
+  })
+
+  suggestion = suggest(record_of(fields, fixed: 3))
+  expect lay_out(suggestion.fields, :left).size == 31 * 8 + 33 + 7 and suggestion.is_smallest
+}
+
+test "locks that each start a line get the other fields between them" {
+  // A lock, an array and three words fill a line exactly, and there are enough for twelve lines.
+  fields = List.filled_by(60, id => {
+    (size, alignment) = if id < 12 { (32, 8) } else if id < 48 { (8, 8) } else { (8, 64) }
+    Field { ..plain("f{id}", size, alignment), id }
+  })
+
+  expect padding_in(suggest(record_of(fields)).fields) == 0
+}
+
+test "long records with a few locks lose most of their padding" {
+  set_time_limit(120s)
+  length = each(40, 64)
+  var had = 0, has = 0
+  for seed in 0..20 {
+    var fields = usual_fields(seed, length)
+    for position in 5..length by 12 {
+      fields[position] = Field { ..fields[position], shapes: lock, count: 1 }
+    }
+
+    order = suggest(record_of(fields, fixed: seed % 4)).fields
+    expect padding_in(order) < padding_in(fields)
+    had += padding_in(fields)
+    has += padding_in(order)
+  }
+
+  expect has <= had / 4
+}
+
+test "long records of odd shapes lose a third of their padding" {
+  set_time_limit(120s)
+  length = each(20, 40, 64)
+  var rng = random.new(length)
+  var had = 0, has = 0
+  for fixed in 0..5 {
+    fields = fields_of(List.filled_by(length, _ => Sketch {
+      shapes: both(_ => (rng.between(1, 12), rng.below(5))),
+      count: 1,
+      is_busy: rng.chance(0.25),
+    }))
+
+    order = suggest(record_of(fields, fixed: fixed)).fields
+    expect padding_in(order) < padding_in(fields)
+    had += padding_in(fields)
+    has += padding_in(order)
+  }
+
+  expect has <= had * 2 / 3
 }
