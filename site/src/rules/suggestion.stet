@@ -21,9 +21,46 @@ pub fn suggest(record: Record) -> Suggestion {
   // Taking it never loses, repeats or alters a field.
   claim is_permutation(result.fields, record.fields)
 
-  proposal = propose(record)
-  if keeps_the_rules(proposal.fields, record) { return proposal }
-  Suggestion { fields: record.fields, is_smallest: false }
+  // It's as tight as the usual advice, which is to sort by alignment, unless that grows a machine.
+  claim every side: Side {
+    is_as_tight(result.fields, strictest_first(record, side), record)
+  }
+
+  vetted(propose(record), record)
+}
+
+spec fn is_as_tight(order: [Field], rival: [Field], record: Record) -> Bool {
+  lay_out(rival, :left).size > lay_out(record.fields, :left).size
+    or lay_out(rival, :right).size > lay_out(record.fields, :right).size
+    or lay_out(order, :left).size + lay_out(order, :right).size
+      <= lay_out(rival, :left).size + lay_out(rival, :right).size
+}
+
+// Falls back on the record's own order, or a sorted one, if the proposal is wrong or loose.
+fn vetted(proposal: Suggestion, record: Record) -> Suggestion {
+  var best = Suggestion { fields: record.fields, is_smallest: false }
+  if keeps_the_rules(proposal.fields, record) { best = proposal }
+  best.yield_to(strictest_first(record, :left), record)
+  best.yield_to(strictest_first(record, :right), record)
+  best
+}
+
+fn Suggestion.yield_to(edit self, rival: [Field], record: Record) {
+  if both_sizes(rival) < both_sizes(@fields) and is_never_larger(rival, record) {
+    self = Suggestion { fields: rival, is_smallest: false }
+  }
+}
+
+// The fixed fields, and then the others by falling alignment on one machine.
+fn strictest_first(record: Record, side: Side) -> List<Field> {
+  claim result.size == record.fields.size and is_permutation(result, record.fields)
+  claim every i in 0..record.fixed { result[i] == record.fields[i] }
+  claim every i in record.fixed + 1..result.size {
+    result[i - 1].alignment(side) >= result[i].alignment(side)
+  }
+
+  record.fields[..record.fixed]
+    + record.fields[record.fixed..].sorted_by(field => -field.alignment(side))
 }
 
 fn propose(record: Record) -> Suggestion {
@@ -42,8 +79,14 @@ fn propose(record: Record) -> Suggestion {
 fn keeps_the_rules(order: [Field], record: Record) -> Bool {
   has_same_fields(order, record.fields)
     and order[..record.fixed] == record.fields[..record.fixed]
-    and Side.all.all(side => lay_out(order, side).size <= lay_out(record.fields, side).size)
+    and is_never_larger(order, record)
 }
+
+fn is_never_larger(order: [Field], record: Record) -> Bool {
+  Side.all.all(side => lay_out(order, side).size <= lay_out(record.fields, side).size)
+}
+
+fn both_sizes(order: [Field]) -> Int { lay_out(order, :left).size + lay_out(order, :right).size }
 
 fn has_same_fields(a: [Field], b: [Field]) -> Bool {
   claim if result { a.size == b.size and is_permutation(a, b) }

@@ -54,6 +54,15 @@ test "the check never has to turn a proposal down" (sketches: List<Sketch>, fixe
   expect suggest(record) == Suggestion { fields: proposal.fields, is_smallest: found.is_smallest }
 }
 
+test "a proposal that's wrong or loose is replaced, and is no longer called the smallest" {
+  (a, b, c) = (plain("a", 1, 1), plain("b", 8, 8), plain("c", 1, 1))
+  proposal = Suggestion { fields: [a, b, c], is_smallest: true }
+  expect vetted(proposal, record_of([a, c, b]))
+    == Suggestion { fields: [a, c, b], is_smallest: false }
+  expect vetted(proposal, record_of([a, b, c]))
+    == Suggestion { fields: [b, a, c], is_smallest: false }
+}
+
 // From here on, records are as long as real ones, so the limits on steps and work come into play.
 type Length = Int where 20 <= it <= 64
 
