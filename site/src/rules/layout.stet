@@ -6,7 +6,17 @@ import ./pair { Side }
 pub data Slot { hole: Int, offset: Int, end: Int }
 
 // There's a slot for each field, in the same order. `tail` is the padding after the last.
-pub data Layout { slots: List<Slot>, tail: Int, size: Int, alignment: Alignment }
+pub type Layout {
+  pub readonly slots: List<Slot>,
+  pub readonly tail: Int,
+  pub readonly size: Int,
+  pub readonly alignment: Alignment,
+}
+  // Holes and fields take turns, with nothing between them, and then comes the tail.
+  claim every i, slot in @slots {
+    slot.offset == end_of(@slots, i) + slot.hole and 0 <= slot.hole <= slot.offset < slot.end
+  }
+  claim @size == end_of(@slots, @slots.size) + @tail and @tail >= 0
 
 pub fn Layout.padding(self) -> Int { @slots.sum(slot => slot.hole) + @tail }
 
@@ -32,7 +42,7 @@ pub fn record_alignment(fields: [Field], side: Side) -> Alignment {
 }
 
 // Where the first `count` slots end.
-spec fn end_of(slots: [Slot], count: Int) -> Int {
+pub spec fn end_of(slots: [Slot], count: Int) -> Int {
   if count == 0 { 0 } else { slots[count - 1].end }
 }
 
