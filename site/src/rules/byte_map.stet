@@ -42,6 +42,29 @@ spec fn covers_record(pieces: [Piece], layout: Layout, start: Int) -> Bool {
   tiles(pieces, start / row_size * row_size, (start + layout.size).ceil_div(row_size) * row_size)
 }
 
+// Whether a piece can be drawn as one rectangle: it's within one block, or is whole blocks.
+spec fn fits(from: Int, to: Int, block: Int) -> Bool {
+  require block > 0
+
+  to <= from - from % block + block or (from % block == 0 and to % block == 0)
+}
+
+spec fn is_drawable(piece: Piece, line_size: LineSize) -> Bool {
+  0 <= piece.from < piece.to
+    and fits(piece.from, piece.to, row_size)
+    and fits(piece.from, piece.to, line_size)
+}
+
+// A row's label is the address of its first piece, and only a lone piece runs past its eighth byte.
+spec fn is_rightly_labeled(row: Row) -> Bool {
+  0 <= row.from < row.to
+    and row.from % row_size == 0
+    and row.pieces.size > 0
+    and row.from == row.pieces[0].from
+    and row.to == row.pieces[row.pieces.size - 1].to
+    and (row.to <= row.from + row_size or row.pieces.size == 1)
+}
+
 spec fn rows_in(lines: [Line]) -> [Row] { lines.flat_map(line => line.rows) }
 
 spec fn pieces_in(rows: [Row]) -> [Piece] { rows.flat_map(row => row.pieces) }
@@ -57,10 +80,25 @@ pub fn byte_map(layout: Layout, start: Int, line_size: LineSize) -> List<Line> {
     piece.from < piece.to and is_rightly_owned(piece, layout, start)
   }
 
-  rows = rows_of(pieces_of(layout, start, line_size))
+  // Each piece is in the row, and each row in the cache lines, that its addresses call for.
+  claim every row in rows_in(result) { is_rightly_labeled(row) }
+  claim every line in result {
+    every row in line.rows {
+      line.first == row.from / line_size and line.last == (row.to - 1) / line_size
+    }
+  }
+
+  rows = rows_of(pieces_of(layout, start, line_size), proof_only(line_size))
   var lines = List<Line>()
   for at, row in rows {
     invariant identical(rows_in(lines), rows[..at])
+    invariant if at == 0 {
+      lines.is_empty()
+    } else {
+      lines.size > 0
+        and lines[lines.size - 1].first == rows[at - 1].from / line_size
+        and lines[lines.size - 1].last == (rows[at - 1].to - 1) / line_size
+    }
 
     if lines.is_empty() or row.from % line_size == 0 {
       lines.push(Line { first: row.from / line_size, last: (row.to - 1) / line_size, rows: [] })
@@ -78,6 +116,8 @@ fn pieces_of(layout: Layout, start: Int, line_size: LineSize) -> List<Piece> {
   claim every piece in result {
     piece.from < piece.to and is_rightly_owned(piece, layout, start)
   }
+
+  claim every piece in result { is_drawable(piece, line_size) }
 
   uncut = runs(layout, start)
   var pieces = List<Piece>()
@@ -121,6 +161,8 @@ fn cut(run: Piece, line_size: LineSize) -> List<Piece> {
     piece.owner == run.owner and run.from <= piece.from < piece.to <= run.to
   }
 
+  claim every piece in result { is_drawable(piece, line_size) }
+
   var pieces = List<Piece>(), from = run.from
   while from < run.to {
     left = run.to - from
@@ -139,12 +181,25 @@ fn cut(run: Piece, line_size: LineSize) -> List<Piece> {
   pieces
 }
 
-fn rows_of(pieces: [Piece]) -> List<Row> {
+fn rows_of(pieces: [Piece], line_size: ProofOnly<LineSize>) -> List<Row> {
+  proved require every piece in pieces { is_drawable(piece, line_size) }
+  proved require every i in 1..pieces.size { pieces[i].from == pieces[i - 1].to }
   claim identical(pieces_in(result), pieces)
+  claim every row in result {
+    is_rightly_labeled(row) and fits(row.from, row.to, line_size)
+  }
+
+  claim every i in 1..result.size { result[i].from == result[i - 1].to }
 
   var rows = List<Row>()
   for at, piece in pieces {
     invariant identical(pieces_in(rows), pieces[..at])
+    invariant every row in rows { fits(row.from, row.to, row_size) }
+    invariant if at == 0 {
+      rows.is_empty()
+    } else {
+      rows.size > 0 and rows[rows.size - 1].to == pieces[at - 1].to
+    }
 
     if piece.from % row_size == 0 {
       rows.push(Row { from: piece.from, to: piece.to, pieces: [] })
