@@ -1,3 +1,4 @@
+import ./field { Count }
 import ./helpers { Sketch, fields_of, plain }
 import ./layout { lay_out }
 
@@ -34,4 +35,29 @@ test "matches a look at every byte of the page" (sketches: List<Sketch>, line_si
   }
 
   expect straddlers(fields, layout, Machine { name: "", line_size, page_size: 4096 }) == expected
+}
+
+// The count is proved only for calls that return, so this looks for panics too.
+test "matches a look at every line's edge, with a large field, on any machine" (
+  sketches: [Sketch; 3],
+  count: Count,
+  side: Side,
+  machine: Machine,
+) {
+  set_time_limit(120s)
+  var fields = fields_of(sketches)
+  fields[1].count = count
+  layout = lay_out(fields, side)
+  var expected = 0, start = 0
+  while start == 0 or start + layout.size <= machine.page_size {
+    for index, slot in layout.slots {
+      var edge = start + slot.offset + 1
+      while edge % machine.line_size != 0 { edge += 1 }
+      if fields[index].is_busy and edge < start + slot.end { expected += 1 }
+    }
+
+    start += layout.size
+  }
+
+  expect straddles_in_page(fields, side, machine) == expected
 }
