@@ -33,3 +33,20 @@ test "no other place makes a smaller record" (sketches: [Sketch; 7]) {
       <= Side.all.sum(side => lay_out(grown.fields, side).size)
   }
 }
+
+test "of the cheapest places, it takes one with the fewest straddles" (
+  sketches: [Sketch; 7],
+  fixed: u8,
+) {
+  fields = fields_of(sketches)
+  record = Record { ..Sample.blank.record(), fields: fields[1..], fixed: fixed % 7 }
+  prices = List.filled_by(7, position => {
+    grown = with_field(record.fields, fields[0], position)
+    (
+      Side.all.sum(side => lay_out(grown, side).size),
+      Side.all.sum(side => straddles_in_page(grown, side, record.machines.at(side))),
+    )
+  })
+
+  expect prices[best_position(record, fields[0])] == prices[record.fixed..].min()
+}
