@@ -12,6 +12,8 @@ import ../wording { counted, field_name, machine_name, memory }
 import ../workspace
 import ./tint { hue_of }
 
+const cut_short = "There are too many orders to try them all, so a tighter one may still exist."
+
 pub view Advice(record: Record, suggestion: Suggestion) {
   live moved = moved_ids(record.fields, suggestion.fields)
 
@@ -54,6 +56,7 @@ pub view Advice(record: Record, suggestion: Suggestion) {
           <p><b>{machine_name(record, side)}</b> " {gain(record, suggestion.fields, side)}"</p>
         }
       </div>
+      if not suggestion.is_smallest { <p class="muted">{cut_short}</p> }
     }
   </section>
 }
@@ -75,7 +78,7 @@ fn why_no_offer(record: Record, suggestion: Suggestion) -> Str {
   } else if suggestion.is_smallest {
     "With the pinned fields in place, no order shrinks on one machine without growing on the other."
   } else {
-    "There are too many orders to try them all, so a tighter one may still exist."
+    cut_short
   }
 }
 

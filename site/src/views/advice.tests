@@ -60,3 +60,22 @@ test "a search that was cut short doesn't say that no order is tighter" {
   expect headline(record, unsure, 0) == "No tighter order was found"
   expect why_no_offer(record, unsure).ends_with("a tighter one may still exist.")
 }
+
+test "a long record is tightened, and its offer says that the search was cut short" {
+  set_time_limit(120s)
+  caveat = "There are too many orders to try them all, so a tighter one may still exist."
+  tab = open_tab("/")
+  expect not tab.is_visible(caveat)
+
+  // Fields of 1 to 24 bytes take 5 lines, and 16 locks take one each. Those 16 could hold them all.
+  fields = List.filled_by(40, id => {
+    (size, alignment) = if id < 24 { (id + 1, 1) } else { (4, 64) }
+    Field { ..plain("f{id}", size, alignment), id }
+  })
+
+  tab.store(:local, "record", json.encode(Record { ..Sample.blank.record(), fields }))
+  expect sizes(tab) == ["1,344", "1,344"] and tab.is_visible(caveat)
+  tab.click("Use this order")
+  expect sizes(tab) == ["1,024", "1,024"] and tab.is_visible(caveat)
+  expect tab.is_visible("No tighter order was found")
+}
