@@ -1,4 +1,8 @@
+import json
 import test_tabs { css, open_tab, wait }
+import ../rules/helpers { plain }
+import ../rules/record { Record }
+import ../rules/samples { Sample }
 
 with test_tabs
 
@@ -37,4 +41,22 @@ test "pointing at a field lights it up in the editor and on both machines" {
   expect tab.is_visible("sent: 8 bytes at offset 56")
   tab.hover(css("h1"))
   expect tab.count(css(".lit")) == 0
+}
+
+test "a record that starts mid-row is drawn after its neighbor, with a long field folded" {
+  fields = [plain("a", 1, 1), plain("b", 4, 4, count: 49), plain("c", 1, 1)]
+  tab = open_tab("/")
+  tab.store(:local, "record", json.encode(Record { ..Sample.blank.record(), fields }))
+  tab.type("Record to map on Wren", "1")
+
+  // The second record runs from 204 to 408, and its b from 208 to 404, in lines of 32 bytes.
+  expect tab.texts(css(".machine-right .line-name")) == ["line 6", "lines 7–11", "line 12"]
+  expect tab.texts(css(".machine-right .address")) == ["200", "208", "224", "384", "400"]
+  expect tab.texts(css(".machine-right .piece"))
+    == ["a", "3", "b", "b ⋮ 160 bytes", "b", "b", "c", "3"]
+  expect tab.attribute(css(".machine-right .address + .neighbor"), "style")?.contains("--span: 4;")
+    == true
+  expect tab.attribute(css(".machine-right .cache-line:last-child .padding"), "data-tip")
+      ?.starts_with("Tail")
+    == true
 }
