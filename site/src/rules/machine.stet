@@ -92,13 +92,7 @@ proof fn more_room(few: Int, many: Int, larger: Int, smaller: Int, page_size: Pa
 
   if larger <= page_size {
     larger_quotient(page_size, page_size, larger, smaller)
-    mul_monotonic(few, many, page_size / larger)
-    mul_monotonic(page_size / larger, page_size / smaller, many)
-  } else if smaller <= page_size {
-    larger_quotient(few, many, larger.ceil_div(page_size), 1)
-    mul_monotonic(1, page_size / smaller, many)
-  } else {
-    larger_quotient(smaller + page_size - 1, larger + page_size - 1, page_size, page_size)
+  } else if smaller > page_size {
     larger_quotient(few, many, larger.ceil_div(page_size), smaller.ceil_div(page_size))
   }
 }
@@ -106,6 +100,4 @@ proof fn more_room(few: Int, many: Int, larger: Int, smaller: Int, page_size: Pa
 proof fn larger_quotient(few: Int, many: Int, larger: Int, smaller: Int) {
   require 0 <= few <= many and 1 <= smaller <= larger
   claim few / larger <= many / smaller
-
-  mul_monotonic(smaller, larger, few / larger)
 }

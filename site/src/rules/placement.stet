@@ -76,8 +76,6 @@ pub proof fn adding_never_shrinks(fields: [Field], field: Field, position: Size,
   claim before.size <= after.size
 
   ends_no_sooner(fields, before.slots, grown, after.slots, position, side, fields.size)
-  prove end_of(before.slots, fields.size) <= end_of(after.slots, grown.size)
-  prove before.alignment <= after.alignment
   first_multiple_is_least(before.size, before.alignment, after.size, after.alignment)
 }
 

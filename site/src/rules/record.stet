@@ -124,16 +124,12 @@ proof fn others_stay(fields: [Field], at: Int, fixed: Int, others: [Field]) {
 
   if at < fixed {
     skips(fields[..fixed], at, others[..gap])
-    prove identical(fields[fixed..], others[gap..])
   } else {
     skips(fields[fixed..], at - fixed, others[gap..])
-    prove identical(fields[..fixed], others[..gap])
   }
 }
 
 proof fn skips(fields: [Field], at: Int, others: [Field]) {
   require 0 <= at < fields.size and others == fields[..at] + fields[at + 1..]
   claim without(fields, fields[at].id) == without(others, fields[at].id)
-
-  prove identical(fields, fields[..at] + [fields[at]] + fields[at + 1..])
 }
