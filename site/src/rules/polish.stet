@@ -1,6 +1,6 @@
 // Many orders are equally small. This looks among them for one that's kinder to the cache, and then
 // for one that makes a shorter patch. It moves a field at a time, so it may miss the best.
-import ./cache { straddles_in_page }
+import ./cache { straddlers, straddles_in_page }
 import ./field { Field }
 import ./layout { lay_out }
 import ./moves { moved_ids }
@@ -23,7 +23,7 @@ pub fn polish(record: Record, start: [Field]) -> Candidate {
   var best = Candidate { fields: start, cost: cost_of(record, start) }, work = 0
   loop {
     base = copy best
-    for from in record.fixed..start.size {
+    for from in straddlers_first(base.fields, record) {
       for to in record.fixed..start.size {
         work += start.size
         if work > max_work { return best }
@@ -33,6 +33,13 @@ pub fn polish(record: Record, start: [Field]) -> Candidate {
 
     if best.cost == base.cost { return best }
   }
+}
+
+// The free fields' positions. A long record runs out of work before it has tried moving them all.
+fn straddlers_first(fields: [Field], record: Record) -> List<Int> {
+  found = Side.all.flat_map(side => straddlers(fields, lay_out(fields, side), record.machines.at(side)))
+  positions = List.filled_by(fields.size - record.fixed, i => record.fixed + i)
+  positions.sorted_by(position => not found.any(straddler => straddler.index == position))
 }
 
 fn Candidate.consider(edit self, take fields: List<Field>, record: Record, limits: Pair<Int>) {

@@ -1,5 +1,5 @@
 import random
-import ./cache { straddlers }
+import ./cache { straddlers, straddles_in_page }
 import ./field { Shape }
 import ./helpers { Sketch, fields_of, plain }
 import ./moves { moved_ids }
@@ -155,4 +155,21 @@ test "long records of odd shapes lose a third of their padding" {
   }
 
   expect has <= had * 2 / 3
+}
+
+test "a busy field is moved off a line's edge, even at the end of a long record" {
+  // Fields that take whole lines come first, and then trios whose middle field straddles.
+  (lines, trios) = each((11, 3), (37, 1), (61, 1))
+  var fields = List.filled(lines, plain("line", 64, 8))
+  for _ in 0..trios {
+    fields.extend([plain("a", 56, 8), plain("b", 16, 8, is_busy: true), plain("c", 56, 8)])
+  }
+
+  for id in 0..fields.size { fields[id].id = id }
+  record = record_of(fields)
+  order = suggest(record).fields
+  for side in Side.all {
+    expect straddles_in_page(fields, side, record.machines.at(side)) > 0
+    expect straddles_in_page(order, side, record.machines.at(side)) == 0
+  }
 }
