@@ -29,21 +29,39 @@ These are **proved**, for every record, by the claims in site/src/rules:
 - Each starts on the first free multiple of its alignment. It's aligned in every record of an array,
   and not just the first.
 - Fields plus padding equal the total size exactly.
-- A suggested order leaves the fixed leading fields alone, is never larger on either machine, and
-  has exactly the same fields. The search isn't proved. Its answer is checked on every call, by a
-  proved check, and your own order stands if it fails.
 - The records that are counted in a page fit in it, and one more wouldn't. The memory for all the
-  copies is never less than their bytes. Its exact amount is only tested.
+  copies is the fewest whole pages that hold them, and a smaller record never takes more.
 - In a given record, a field is said to straddle just when its first and last bytes are in different
-  cache lines. Counting those over a page is only tested.
-- The place that's picked for a new field is never among the fixed ones.
+  cache lines. The counts of busy fields that straddle in a page are exact.
+- The byte map has each byte of the record once, in order, as its field's, a hole's or the tail's.
+  Each row has the right address, and is put under the right cache line.
+- Adding, removing or dragging a field keeps the others as they were, in order, and pinned or free.
+  The field lands at the position that was asked for. Pinning changes only how many are pinned.
+- The place that's picked for a new field is never among the fixed ones, and no other free place
+  makes the two sizes add up to less. A new field never makes a record smaller.
+
+The proofs stop at the values that the rules return. They don't cover what a view passes to a rule or
+draws from its answer, and they don't show that a call never panics.
+
+These are **checked at run time**:
+
+- A suggested order leaves the fixed leading fields alone, is never larger on either machine, and
+  has exactly the same fields. It's also as tight as sorting the free fields by either machine's
+  alignments, unless that would make one larger. The search isn't proved. Its answer is checked on
+  every call, by a proved check, and your own order or a sorted one stands in if it fails.
+- A record has at most 64 fields, each with its own id, and no more pins than fields. That's checked
+  when it's edited, loaded or opened from a link.
 
 These are **only tested**:
 
-- "No order is tighter" is compared with trying every order, on six-field records. If the search
-  runs out of steps, the page says that a tighter order may exist.
-- The count of straddles and the pieces of the byte map are compared with a look at every byte.
-- A new field's cheapest place is compared with every other place.
+- "No order is tighter" is compared with trying every order of six fields, with any number of them
+  pinned or none, and with a plain model on ten. If the search runs out of steps, the page says that
+  a tighter order may exist.
+- Records of 20 to 64 fields are still tightened. Integers, pointers and arrays of them, with no
+  pins, get as small as their bytes allow. Over fixed samples, records with a few line-aligned locks
+  lose at least three quarters of their padding, and those with odd shapes lose a third.
+- Choosing among equally small orders or places, by straddles and moves. The fields that are marked
+  to move are compared with every other choice, on eight fields.
 - All that the page draws, and editing, Undo, saving and links. Page tests read the figures back and
   compare them with answers that were worked out by hand.
 
@@ -57,7 +75,8 @@ These are **only tested**:
   larger than a page takes whole pages of its own.
 - "Tighter" goes by the sum of the two sizes. Among equally small orders, the page looks for fewer
   straddles and then for fewer moves, though it may miss the fewest. So a smaller order can have more
-  straddles, and the page says when it does.
+  straddles, and the page says when it does. From about 40 free fields, it has time for only one
+  such move, so using a suggestion may bring another.
 - A field that's dragged in among the pinned ones is pinned, and one that's dragged out is freed.
 - There can be 64 fields, sizes and counts up to 9,999, and a billion copies.
 - The buttons from `u8` to `pointer` fill in sizes for a 64-bit machine on the left and a 32-bit one
