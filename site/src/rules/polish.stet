@@ -37,7 +37,8 @@ pub fn polish(record: Record, start: [Field]) -> Candidate {
 
 // The free fields' positions. A long record runs out of work before it has tried moving them all.
 fn straddlers_first(fields: [Field], record: Record) -> List<Int> {
-  found = Side.all.flat_map(side => straddlers(fields, lay_out(fields, side), record.machines.at(side)))
+  found =
+    Side.all.flat_map(side => straddlers(fields, lay_out(fields, side), record.machines.at(side)))
   positions = List.filled_by(fields.size - record.fixed, i => record.fixed + i)
   positions.sorted_by(position => not found.any(straddler => straddler.index == position))
 }
