@@ -41,3 +41,12 @@ test "each sample replaces the record, and Undo brings it back" {
   tab.click("Undo")
   expect sizes(tab) == ["96", "72"] and tab.value("Copies in memory") == "7"
 }
+
+test "a look at a sample, and a reload, don't cost someone their record" {
+  tab = open_tab("/")
+  tab.type("Record", "mine")
+  tab.click("Start from")
+  tab.click("An empty record")
+  tab.reload()
+  expect tab.value("Record") == "mine"
+}
