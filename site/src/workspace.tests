@@ -1,3 +1,4 @@
+import codec
 import json
 import test_tabs { open_tab }
 import ./views/reading { sizes }
@@ -36,4 +37,30 @@ test "the page still works when nothing can be saved" {
   tab.set_storage_full(true)
   tab.click("Use this order")
   expect sizes(tab) == ["80", "64"]
+}
+
+test "whatever was edited, no other record takes its place before a yes" {
+  set_time_limit(120s)
+  tab = open_tab("/")
+  match each(0..4) {
+    0 => tab.type("Copies in memory", "7")
+    1 => tab.click("Busy: ttl")
+    2 => tab.click("Use this order")
+    else =>
+      tab.store(:local, "record", json.encode(Record { ..Sample.blank.record(), name: "mine" }))
+  }
+
+  work = tab.stored(:local, "record") else panic("nothing was saved")
+  other = Sample.all[each(0..Sample.all.size)]
+  link = "/#{codec.base64_url(json.encode(other.record()))}"
+  match each(0..3) {
+    0 => tab.visit(link)
+    1 => _ = open_tab(link)
+    else => {
+      tab.click("Start from")
+      tab.click(other.title)
+    }
+  }
+
+  expect tab.stored(:local, "record") == work
 }
