@@ -1,13 +1,13 @@
 import widgets/toasts
 import widgets/tooltips
 import ./rules/pair { Side }
-import ./sharing { LinkOpener }
 import ./views/advice { Advice }
 import ./views/details { Details }
 import ./views/field_list { FieldList }
 import ./views/legend { Legend }
 import ./views/machine_panel { MachinePanel }
 import ./views/new_field { NewField }
+import ./views/open_question { OpenQuestion }
 import ./views/summary_bar { SummaryBar }
 import ./views/toolbar { Toolbar }
 import ./workspace
@@ -50,7 +50,7 @@ view Page() {
         <SummaryBar record={workspace.record} fields={workspace.shown_fields}/>
       }
     </main>
-    <LinkOpener/>
+    if workspace.offered is not none { <OpenQuestion/> }
     <toasts.ToastList/>
     <tooltips.Tooltips/>
   </div>

@@ -3,10 +3,8 @@ import browser
 import codec
 import json
 import router
-import widgets/dialog
 import widgets/toasts
 import ./rules/record { Record }
-import ./rules/samples { Sample }
 import ./workspace
 
 fn fragment_for(record: Record) -> Text { codec.base64_url(json.encode(record)) }
@@ -26,44 +24,17 @@ pub action copy_link() {
   }
 }
 
-// Opens the record that's in the address, and asks first if that would replace someone's work.
-// `dialog.confirm` won't do, since it takes a pasted fragment for Back, and declines.
-pub view LinkOpener() {
-  var offered: Record? = none
+// Opens the record that's in the address.
+task read_link {
+  restart on router.fragment()
 
-  task read_link {
-    restart on router.fragment()
-
-    @offered = record_in(router.fragment())
-    if @offered is some(shared) {
-      is_sample = Sample.all.any(sample => sample.record() == workspace.record)
-      if is_sample or shared == workspace.record { accept(shared) }
-    } else if not router.fragment().is_empty() {
-      toasts.show("That link is damaged, so its record wasn't opened.", kind: :error)
-      forget_link()
-    }
+  if router.fragment().is_empty() { return }
+  if record_in(router.fragment()) is some(shared) {
+    workspace.open(shared)
+  } else {
+    toasts.show("That link is damaged, so its record wasn't opened.", kind: :error)
   }
 
-  if @offered is some(shared) {
-    <dialog.AlertDialog
-      class="confirm"
-      aria-label="Open the shared record?"
-      on.close={forget_link()}
-    >
-      <h2>"Open the shared record?"</h2>
-      <p>"It will replace the one that you've been working on."</p>
-      <div class="confirm-buttons">
-        <button on.click={forget_link()}>"Keep mine"</button>
-        <button class="primary" on.click={accept(shared)}>"Open it"</button>
-      </div>
-    </dialog.AlertDialog>
-  }
+  // Otherwise a reload would open the link again, over any later work.
+  router.replace("/")
 }
-
-fn accept(shared: Record) {
-  workspace.open(shared)
-  forget_link()
-}
-
-// Otherwise a reload would open the link again, over any later work.
-fn forget_link() { router.replace("/") }

@@ -1,4 +1,5 @@
 import test_tabs { open_tab }
+import ./rules/samples { Sample }
 import ./views/reading { order, sizes }
 
 with test_tabs

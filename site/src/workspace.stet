@@ -15,6 +15,9 @@ pub var is_previewing = false
 pub var history = History<Record>.new(200)
 var is_typing = false
 
+// A record that will replace this one, if the person agrees.
+pub var offered: Record? = none
+
 pub live suggestion = suggest(@record)
 
 pub live shown_fields: List<Field> = if @is_previewing {
@@ -66,7 +69,19 @@ fn follow_other_tab() {
   stop_typing()
 }
 
-pub fn open(other: Record) { change(it => it = other) }
+// Asks first if this would replace someone's work, since Undo doesn't outlast the tab.
+pub fn open(other: Record) {
+  is_sample = Sample.all.any(sample => sample.record() == @record)
+  @offered = other
+  if is_sample or other == @record { accept_offer() }
+}
+
+pub fn accept_offer() {
+  other = @offered.take() else return
+  change(it => it = other)
+}
+
+pub fn decline_offer() { @offered = none }
 
 pub fn toggle_preview() { @is_previewing = not @is_previewing }
 

@@ -51,16 +51,18 @@ test "whatever was edited, no other record takes its place before a yes" {
   }
 
   work = tab.stored(:local, "record") else panic("nothing was saved")
-  other = Sample.all[each(0..Sample.all.size)]
-  link = "/#{codec.base64_url(json.encode(other.record()))}"
-  match each(0..3) {
-    0 => tab.visit(link)
-    1 => _ = open_tab(link)
-    else => {
+  way = each("menu", "link", "link in a new tab")
+  for other in Sample.all {
+    link = "/#{codec.base64_url(json.encode(other.record()))}"
+    asking = if way == "link in a new tab" { open_tab(link) } else { tab }
+    if way == "link" { tab.visit(link) }
+    if way == "menu" {
       tab.click("Start from")
       tab.click(other.title)
     }
-  }
 
-  expect tab.stored(:local, "record") == work
+    expect tab.stored(:local, "record") == work
+    asking.click("Keep mine")
+    expect tab.stored(:local, "record") == work
+  }
 }

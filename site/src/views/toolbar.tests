@@ -37,6 +37,7 @@ test "each sample replaces the record, and Undo brings it back" {
   )
   tab.click("Start from")
   tab.click(title)
+  tab.click("Open it")
   expect sizes(tab).join(" ") == expected and tab.value("Copies in memory") == "1000000"
   tab.click("Undo")
   expect sizes(tab) == ["96", "72"] and tab.value("Copies in memory") == "7"
@@ -49,4 +50,14 @@ test "a look at a sample, and a reload, don't cost someone their record" {
   tab.click("An empty record")
   tab.reload()
   expect tab.value("Record") == "mine"
+}
+
+test "the question about a sample can be declined from the keyboard" {
+  tab = open_tab("/")
+  tab.type("Record", "mine")
+  tab.press_in("Start from", "enter")
+  tab.press("enter")
+  expect tab.is_focused("Keep mine")
+  tab.press(each("enter", "escape"))
+  expect tab.value("Record") == "mine" and tab.is_focused("Start from")
 }
