@@ -66,3 +66,10 @@ test "whatever was edited, no other record takes its place before a yes" {
     expect tab.stored(:local, "record") == work
   }
 }
+
+// A test can't kill its browser, so this looks in the one area that's promised to outlast that.
+test "an edit is saved where a crash of the browser can't take it" {
+  tab = open_tab("/")
+  tab.type("Record", "mine")
+  expect tab.stored(:unsent, "record")?.contains("mine") == true
+}
