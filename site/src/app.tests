@@ -36,7 +36,7 @@ test "the largest record adds up, and takes no more fields" {
   fields =
     List.filled_by(64, id => Field { ..plain("f{id}", 9999, 4096, count: 9999, is_busy: true), id })
   tab = open_tab("/")
-  tab.store(:local, "record", json.encode(Record {
+  tab.store(:unsent, "record", json.encode(Record {
     ..Sample.blank.record(),
     fields,
     copies: 1_000_000_000,

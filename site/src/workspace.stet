@@ -6,10 +6,18 @@ import ./rules/record { Record }
 import ./rules/samples { Sample }
 import ./rules/suggestion { suggest }
 
-live saved =
-  storage.slot("record", Sample.connection.record(), on.outside_change: follow_other_tab())
+// This area outlasts a crash of the browser.
+live saved = storage.slot(
+  "record",
+  Sample.connection.record(),
+  area: :unsent,
+  on.outside_change: follow_other_tab(),
+)
 
-pub live record = @saved.value
+// Earlier versions of the page saved here. It's only read, and only until the first edit.
+live saved_earlier = storage.slot("record", Sample.connection.record())
+
+pub live record = @saved.found else @saved_earlier.value
 
 pub var is_previewing = false
 pub var history = History<Record>.new(200)

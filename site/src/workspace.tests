@@ -1,6 +1,6 @@
 import codec
 import json
-import test_tabs { open_tab }
+import test_tabs { open_blank_tab, open_tab }
 import ./views/reading { sizes }
 
 with test_tabs
@@ -25,9 +25,9 @@ test "a saved record that breaks a rule gives way to the sample" {
   (good, bad) =
     each((`"fixed":1`, `"fixed":99`), (`"id":1`, `"id":0`), (`"alignment":8`, `"alignment":3`))
   tab = open_tab("/")
-  tab.store(:local, "record", json.encode(Sample.packet_queue.record()))
+  tab.store(:unsent, "record", json.encode(Sample.packet_queue.record()))
   expect sizes(tab) == ["448", "256"]
-  tab.store(:local, "record", json.encode(Sample.packet_queue.record()).replace(good, bad))
+  tab.store(:unsent, "record", json.encode(Sample.packet_queue.record()).replace(good, bad))
   tab.reload()
   expect sizes(tab) == ["96", "72"]
 }
@@ -47,10 +47,10 @@ test "whatever was edited, no other record takes its place before a yes" {
     1 => tab.click("Busy: ttl")
     2 => tab.click("Use this order")
     else =>
-      tab.store(:local, "record", json.encode(Record { ..Sample.blank.record(), name: "mine" }))
+      tab.store(:unsent, "record", json.encode(Record { ..Sample.blank.record(), name: "mine" }))
   }
 
-  work = tab.stored(:local, "record") else panic("nothing was saved")
+  work = tab.stored(:unsent, "record") else panic("nothing was saved")
   way = each("menu", "link", "link in a new tab")
   for other in Sample.all {
     link = "/#{codec.base64_url(json.encode(other.record()))}"
@@ -61,9 +61,9 @@ test "whatever was edited, no other record takes its place before a yes" {
       tab.click(other.title)
     }
 
-    expect tab.stored(:local, "record") == work
+    expect tab.stored(:unsent, "record") == work
     asking.click("Keep mine")
-    expect tab.stored(:local, "record") == work
+    expect tab.stored(:unsent, "record") == work
   }
 }
 
@@ -72,4 +72,14 @@ test "an edit is saved where a crash of the browser can't take it" {
   tab = open_tab("/")
   tab.type("Record", "mine")
   expect tab.stored(:unsent, "record")?.contains("mine") == true
+}
+
+test "a record that an earlier version of the page saved is carried on" {
+  tab = open_blank_tab()
+  tab.store(:local, "record", json.encode(Sample.packet_queue.record()))
+  tab.visit("/")
+  expect sizes(tab) == ["448", "256"]
+  tab.type("Record", "mine")
+  tab.reload()
+  expect sizes(tab) == ["448", "256"] and tab.value("Record") == "mine"
 }

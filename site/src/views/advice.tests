@@ -49,7 +49,7 @@ test "with every field pinned, the page says why it has nothing to offer" {
 test "a record with no padding can still be offered fewer straddles" {
   fields = [plain("a", 56, 8), plain("b", 16, 8, is_busy: true), plain("c", 56, 8)]
   tab = open_tab("/")
-  tab.store(:local, "record", json.encode(Record { ..Sample.blank.record(), fields, fixed: 1 }))
+  tab.store(:unsent, "record", json.encode(Record { ..Sample.blank.record(), fields, fixed: 1 }))
   expect tab.is_visible("Move 1 field for fewer straddles")
   expect tab.texts(css(".gains p"))[1] == "Wren stays at 128 bytes. Straddles per page: 32 → 0."
 }
@@ -73,7 +73,7 @@ test "a long record is tightened, and its offer says that the search was cut sho
     Field { ..plain("f{id}", size, alignment), id }
   })
 
-  tab.store(:local, "record", json.encode(Record { ..Sample.blank.record(), fields }))
+  tab.store(:unsent, "record", json.encode(Record { ..Sample.blank.record(), fields }))
   expect sizes(tab) == ["1,344", "1,344"] and tab.is_visible(caveat)
   tab.click("Use this order")
   expect sizes(tab) == ["1,024", "1,024"] and tab.is_visible(caveat)
