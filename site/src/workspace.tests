@@ -83,3 +83,12 @@ test "a record that an earlier version of the page saved is carried on" {
   tab.reload()
   expect sizes(tab) == ["448", "256"] and tab.value("Record") == "mine"
 }
+
+const unreadable = "The record that was saved in this browser couldn't be read"
+
+test "a saved record that was cut short isn't dropped in silence" {
+  tab = open_tab("/")
+  tab.store(:unsent, "record", json.encode(Sample.packet_queue.record()).first_bytes(300))
+  tab.reload()
+  expect tab.screen().contains(unreadable)
+}
