@@ -1,6 +1,6 @@
 import codec
 import json
-import test_tabs { open_blank_tab, open_tab }
+import test_tabs { TabStorageArea, open_blank_tab, open_tab }
 import ./views/reading { sizes }
 
 with test_tabs
@@ -91,4 +91,31 @@ test "a saved record that was cut short isn't dropped in silence" {
   tab.store(:unsent, "record", json.encode(Sample.packet_queue.record()).first_bytes(300))
   tab.reload()
   expect tab.screen().contains(unreadable)
+}
+
+test "wherever a saved record is damaged, it's shown, or else the page says so and keeps it" (
+  place: u16,
+  is_from_earlier_version: Bool,
+) {
+  set_time_limit(120s)
+  whole = json.encode(Record { ..Sample.blank.record(), name: "mine" })
+  at = place % whole.size
+  damaged = (whole.bytes[..at] + whole.bytes[at + 1..]).utf8_lossy()
+  area: TabStorageArea = if is_from_earlier_version { :local } else { :unsent }
+  tab = open_tab("/")
+  tab.store(area, "record", damaged)
+  tab.reload()
+
+  // A link mustn't take what stands in for the record as an untouched sample.
+  tab.visit("/#{codec.base64_url(json.encode(Sample.blank.record()))}")
+  expect tab.is_visible("Keep mine")
+  tab.click("Keep mine")
+  if json.try_decode<Record>(damaged) is some(read_back) {
+    expect tab.value("Record") == read_back.name and not tab.screen().contains(unreadable)
+  } else {
+    expect tab.screen().contains(unreadable)
+    tab.click("Busy: ttl")
+    expect tab.stored(area, if area == :local { "record" } else { "record.unread" }) == damaged
+    expect not tab.screen().contains(unreadable)
+  }
 }
