@@ -29,7 +29,7 @@ main, .editor, .results, .machines {
   gap: 0.85rem;
 }
 
-.details { grid-column: 1 / -1 }
+.alert, .details { grid-column: 1 / -1 }
 .machines { grid-template-columns: repeat(auto-fit, minmax(min(19.5rem, 100%), 1fr)) }
 
 @media (min-width: 56rem) {

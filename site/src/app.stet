@@ -28,6 +28,11 @@ view Page() {
       <Toolbar/>
     </header>
     <main>
+      if workspace.is_unreadable {
+        <p class="alert warning" role="alert">
+          "The record that was saved in this browser couldn't be read, so another is shown. Its text is in this site's local storage, and will be kept there if you go on."
+        </p>
+      }
       <div class="editor">
         <FieldList/>
         <NewField record={workspace.record}/>

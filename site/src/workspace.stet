@@ -19,6 +19,9 @@ live saved_earlier = storage.slot("record", Sample.connection.record())
 
 pub live record = @saved.found else @saved_earlier.value
 
+pub live is_unreadable =
+  @saved.is_unreadable or (@saved.found is none and @saved_earlier.is_unreadable)
+
 pub var is_previewing = false
 pub var history = History<Record>.new(200)
 var is_typing = false
@@ -79,7 +82,7 @@ fn follow_other_tab() {
 
 // Asks first if this would replace someone's work, since Undo doesn't outlast the tab.
 pub fn open(other: Record) {
-  is_sample = Sample.all.any(sample => sample.record() == @record)
+  is_sample = not @is_unreadable and Sample.all.any(sample => sample.record() == @record)
   @offered = other
   if is_sample or other == @record { accept_offer() }
 }

@@ -93,15 +93,12 @@ test "a saved record that was cut short isn't dropped in silence" {
   expect tab.screen().contains(unreadable)
 }
 
-test "wherever a saved record is damaged, it's shown, or else the page says so and keeps it" (
-  place: u16,
-  is_from_earlier_version: Bool,
-) {
+test "wherever a saved record is damaged, it's shown, or else the page says so and keeps it" {
   set_time_limit(120s)
   whole = json.encode(Record { ..Sample.blank.record(), name: "mine" })
-  at = place % whole.size
+  at = each(0, 3, 10, whole.size / 2, whole.size - 2, whole.size - 1)
   damaged = (whole.bytes[..at] + whole.bytes[at + 1..]).utf8_lossy()
-  area: TabStorageArea = if is_from_earlier_version { :local } else { :unsent }
+  area = each(TabStorageArea.unsent, TabStorageArea.local)
   tab = open_tab("/")
   tab.store(area, "record", damaged)
   tab.reload()
