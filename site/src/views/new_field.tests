@@ -67,3 +67,10 @@ test "a place that makes busy fields straddle says so" {
   // With 88 bytes to a record, address straddles in one of every eight, of the page's 93.
   expect tab.texts(css(".place p"))[0] == "Heron +8 bytes, +7.4 MiB, +12 straddles per page"
 }
+
+test "a field that's being tried out is still there after a reload" {
+  tab = open_tab("/")
+  tab.type("Name of the new field", "mark")
+  tab.reload()
+  expect tab.value("Name of the new field") == "mark"
+}
