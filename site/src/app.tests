@@ -58,3 +58,26 @@ test "random use never breaks the page" {
   tab = open_tab("/")
   tab.run_random_steps(120)
 }
+
+test "every box and toggle is as it was after a reload" {
+  set_time_limit(120s)
+  tab = open_tab("/")
+  for field in ["route", "the new field"] {
+    tab.type("Count of {field}", "3")
+    for (machine, number) in [("Heron", "16"), ("Wren", "32")] {
+      tab.type("Size of {field} on {machine}", number)
+      tab.type("Alignment of {field} on {machine}", number)
+    }
+
+    tab.click("Busy: {field}")
+    tab.type("Name of {field}", "mine")
+  }
+
+  tab.type("Record", "mine")
+  tab.type("Copies in memory", "7")
+  tab.click(each("Fixed: ports", "pointer"))
+  tab.click(css("h1"))
+  before = tab.screen()
+  tab.reload()
+  expect tab.screen() == before.replace("[Undo]", "[Undo, disabled]")
+}
