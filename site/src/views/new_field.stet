@@ -1,5 +1,6 @@
 // Tries out one more field, and says what it would cost before it's added.
 import browser
+import storage
 import ../rules/cache { straddles_in_page }
 import ../rules/field { Field }
 import ../rules/layout { lay_out }
@@ -13,8 +14,18 @@ import ../workspace
 import ./field_boxes { FieldBoxes, Headings }
 
 pub view NewField(record: Record) {
-  var draft = Field { id: record.unused_id(), name: "", shapes: Kind.u16.shapes() }
+  // Each tab has its own draft, which outlasts a reload.
+  live saved =
+    storage.slot("new_field", Field { id: 0, name: "", shapes: Kind.u16.shapes() }, area: :session)
+  var draft = Field { ..@saved.value, id: record.unused_id() }
   live best = best_position(record, @draft)
+
+  task save_draft {
+    restart on @draft
+
+    entered = Field { ..@draft, id: 0 }
+    if entered != @saved.value { @saved.set(entered) }
+  }
 
   // The draft shows the color that it will have, which goes by its id.
   task follow_ids {
