@@ -1,7 +1,7 @@
 import json
 import test_tabs { css, open_tab }
 import ../rules/helpers { plain }
-import ../rules/samples { Sample }
+import ../rules/samples { Kind, Sample }
 import ./reading { order, sizes }
 
 with test_tabs
@@ -78,4 +78,24 @@ test "a long record is tightened, and its offer says that the search was cut sho
   tab.click("Use this order")
   expect sizes(tab) == ["1,024", "1,024"] and tab.is_visible(caveat)
   expect tab.is_visible("No tighter order was found")
+}
+
+test "an order with more straddles isn't offered as one with fewer" {
+  var record = Record {
+    ..Sample.blank.record(),
+    fields: [
+      plain("a", 8, 8, count: 5, is_busy: true),
+      plain("b", 12, 4, is_busy: true),
+      plain("c", 16, 4, is_busy: true),
+    ],
+    fixed: 1,
+  }
+
+  record.fields[0].shapes = Kind.pointer.shapes()
+  record.machines.left.page_size = 65_536
+
+  // In eight records, swapping b and c would cure one straddle on Heron, and add four on Wren.
+  tab = open_tab("/")
+  tab.store(:unsent, "record", json.encode(record))
+  expect tab.texts(css(".advice h2")) == ["No order is tighter"]
 }

@@ -74,3 +74,12 @@ test "a field that's being tried out is still there after a reload" {
   tab.reload()
   expect tab.value("Name of the new field") == "mark"
 }
+
+test "a large field's straddles aren't hidden because fewer records fit in a page" {
+  tab = open_tab("/")
+  tab.click("pointer")
+  tab.type("Count of the new field", "13")
+
+  // Wren would go from 28 straddles in 56 records to 20 in 33, with 4 each of last_seen and sent.
+  expect tab.count(css(".place:first-child p:last-child .danger")) == 1
+}
