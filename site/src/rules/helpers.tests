@@ -1,5 +1,7 @@
 import ./field { Alignment, Count, Field, ItemSize, Shape }
-import ./pair { Pair }
+import ./layout { lay_out }
+import ./machine { Machine }
+import ./pair { Pair, Side, both }
 
 // A field that's the same on both machines. Its id is the first letter of its name.
 pub fn plain(
@@ -29,4 +31,42 @@ pub fn fields_of(sketches: [Sketch]) -> List<Field> {
     shapes = Pair { left: shape_of(sketch.shapes.left), right: shape_of(sketch.shapes.right) }
     Field { id, name: "f{id}", shapes, count: sketch.count, is_busy: sketch.is_busy }
   })
+}
+
+// With no alignments, every order is equally small, so that only straddles can choose between them.
+pub fn packed_and_busy(sketches: [Sketch]) -> List<Field> {
+  fields_of(sketches.map(sketch => Sketch {
+    ..sketch,
+    shapes: both(side => (sketch.shapes.at(side).0, 0)),
+    is_busy: true,
+  }))
+}
+
+// For each busy field's name, the chance that it straddles in a record that's picked at random.
+pub fn chances(fields: [Field], side: Side, machine: Machine) -> Map<Text, F64> {
+  layout = lay_out(fields, side)
+  var found = Map<Text, F64>()
+  for i, slot in layout.slots {
+    if not fields[i].is_busy { continue }
+    starts = List.filled_by(max(machine.page_size / layout.size, 1), nth => nth * layout.size)
+    split = starts.count(
+      start => (start + slot.offset) / machine.line_size
+        != (start + slot.end - 1) / machine.line_size
+    )
+    found[fields[i].name] = F64(split) / F64(starts.size)
+  }
+
+  found
+}
+
+// The straddles to expect in one record on each machine.
+pub fn expected_straddles(fields: [Field], machines: Pair<Machine>) -> F64 {
+  chances(fields, :left, machines.left).values().sum()
+    + chances(fields, :right, machines.right).values().sum()
+}
+
+// The names of the busy fields that are likelier to straddle after a change.
+pub fn made_worse(before: [Field], after: [Field], side: Side, machine: Machine) -> List<Text> {
+  (had, has) = (chances(before, side, machine), chances(after, side, machine))
+  has.keys().filter(name => (has.get(name) else 0.0) > (had.get(name) else 0.0))
 }

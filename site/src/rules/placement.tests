@@ -1,4 +1,6 @@
-import ./helpers { Sketch, fields_of, plain }
+import ./helpers { Sketch, expected_straddles, fields_of, packed_and_busy, plain }
+import ./machine { Machine }
+import ./pair { Pair }
 import ./samples { Sample }
 
 test "a small field goes into a hole that both machines have" {
@@ -34,19 +36,21 @@ test "no other place makes a smaller record" (sketches: [Sketch; 7]) {
   }
 }
 
-test "of the cheapest places, it takes one with the fewest straddles" (
+test "of the cheapest places, it takes one with the fewest straddles per record" (
   sketches: [Sketch; 7],
   fixed: u8,
+  machines: Pair<Machine>,
 ) {
-  fields = fields_of(sketches)
-  record = Record { ..Sample.blank.record(), fields: fields[1..], fixed: fixed % 7 }
-  prices = List.filled_by(7, position => {
-    grown = with_field(record.fields, fields[0], position)
-    (
-      Side.all.sum(side => lay_out(grown, side).size),
-      Side.all.sum(side => straddles_in_page(grown, side, record.machines.at(side))),
-    )
-  })
+  set_time_limit(120s)
+  fields = each(fields_of(sketches), packed_and_busy(sketches))
+  record = Record { ..Sample.blank.record(), fields: fields[1..], fixed: fixed % 7, machines }
+  best = best_position(record, fields[0])
+  least = expected_straddles(with_field(record.fields, fields[0], best), machines)
+  for position in record.fixed..=6 {
+    if bytes_with(record, fields[0], position) > bytes_with(record, fields[0], best) { continue }
 
-  expect prices[best_position(record, fields[0])] == prices[record.fixed..].min()
+    // The rules count whole straddles in a million records, on each machine.
+    expect least
+      < expected_straddles(with_field(record.fields, fields[0], position), machines) + 0.000002
+  }
 }

@@ -1,9 +1,11 @@
 import random
 import ./cache { straddlers, straddles_in_page }
 import ./field { Shape }
-import ./helpers { Sketch, fields_of, plain }
+import ./helpers { Sketch, expected_straddles, fields_of, packed_and_busy, plain }
+import ./machine { Machine }
 import ./moves { moved_ids }
 import ./pair { Pair, both }
+import ./record { with_move }
 import ./samples { Kind, Sample }
 
 fn record_of(fields: [Field], fixed: Size = 0) -> Record {
@@ -61,6 +63,23 @@ test "a proposal that's wrong or loose is replaced, and is no longer called the 
     == Suggestion { fields: [a, c, b], is_smallest: false }
   expect vetted(proposal, record_of([a, b, c]))
     == Suggestion { fields: [b, a, c], is_smallest: false }
+}
+
+test "neither the present order nor one more move is as small with fewer straddles per record" (
+  sketches: [Sketch; 5],
+  machines: Pair<Machine>,
+) {
+  set_time_limit(120s)
+  fields = each(fields_of(sketches), packed_and_busy(sketches))
+  record = Record { ..record_of(fields), machines }
+  order = suggest(record).fields
+  least = expected_straddles(order, machines)
+  for rival in List.filled_by(25, n => with_move(order, n / 5, n % 5)) + [record.fields] {
+    if both_sizes(rival) > both_sizes(order) or not is_never_larger(rival, record) { continue }
+
+    // The rules count whole straddles in a million records, on each machine.
+    expect least < expected_straddles(rival, machines) + 0.000002
+  }
 }
 
 // From here on, records are as long as real ones, so the limits on steps and work come into play.

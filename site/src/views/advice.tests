@@ -1,7 +1,8 @@
 import json
 import test_tabs { css, open_tab }
-import ../rules/helpers { plain }
+import ../rules/helpers { Sketch, fields_of, made_worse, plain }
 import ../rules/samples { Kind, Sample }
+import ../rules/suggestion { suggest }
 import ./reading { order, sizes }
 
 with test_tabs
@@ -98,4 +99,15 @@ test "an order with more straddles isn't offered as one with fewer" {
   tab = open_tab("/")
   tab.store(:unsent, "record", json.encode(record))
   expect tab.texts(css(".advice h2")) == ["No order is tighter"]
+}
+
+test "an offer names just the busy fields that it makes likelier to straddle" (
+  sketches: [Sketch; 6],
+  side: Side,
+) {
+  record = Record { ..Sample.blank.record(), fields: fields_of(sketches) }
+  offered = suggest(record).fields
+  said = gain(record, offered, side)
+  expect offered.map(field => field.name).filter(name => said.contains(name))
+    == made_worse(record.fields, offered, side, record.machines.at(side))
 }

@@ -1,4 +1,6 @@
 import test_tabs { css, open_tab }
+import ../rules/helpers { made_worse }
+import ../rules/samples { Sample }
 import ./reading { order, sizes }
 
 with test_tabs
@@ -82,4 +84,27 @@ test "a large field's straddles aren't hidden because fewer records fit in a pag
 
   // Wren would go from 28 straddles in 56 records to 20 in 33, with 4 each of last_seen and sent.
   expect tab.count(css(".place:first-child p:last-child .danger")) == 1
+}
+
+test "each place names just the busy fields that it makes likelier to straddle" {
+  set_time_limit(120s)
+  record = Sample.connection.record()
+  tab = open_tab("/")
+  tab.type("Name of the new field", "mark")
+  tab.click("Busy: the new field")
+  for kind in Kind.all {
+    for count in [1, 3, 5, 13, 2000] {
+      tab.click(kind.name)
+      tab.type("Count of the new field", "{count}")
+      field = Field { id: 12, name: "mark", shapes: kind.shapes(), count, is_busy: true }
+      for (place, position) in [("first", 12), ("last", best_position(record, field))] {
+        grown = with_field(record.fields, field, position)
+        for side in Side.all {
+          said = tab.texts(css(".place:{place}-child p"))[Int(side)]
+          expect grown.map(it => it.name).filter(name => said.contains(name))
+            == made_worse(record.fields, grown, side, record.machines.at(side))
+        }
+      }
+    }
+  }
 }
