@@ -2,6 +2,7 @@
 import ./rules/field { Field }
 import ./rules/pair { Side }
 import ./rules/record { Record }
+import ./rules/straddle_rates { raised_rates }
 
 // A name is blank for a moment whenever it's retyped, so each has a stand-in.
 pub fn field_name(field: Field) -> Text { name_or(field.name, "field_{field.id}") }
@@ -18,6 +19,18 @@ fn name_or(name: Str, stand_in: Str) -> Text {
 
 pub fn counted(count: Int, noun: Str) -> Text {
   if count == 1 { "1 {noun}" } else { "{count.with_commas()} {noun}s" }
+}
+
+// Names the busy fields that would suffer if the record had these fields, if there are any.
+pub fn straddle_warning(record: Record, fields: [Field], side: Side) -> Text? {
+  raised = raised_rates(record.fields, fields, side, record.machines.at(side))
+  if raised.is_empty() { return none }
+  named = raised.map(rate => {
+    (straddling, records) = (rate.straddling.with_commas(), rate.records.with_commas())
+    "{field_name(rate.field)} ({straddling} of {records})"
+  })
+
+  "Straddling more often: {named.join(", ")}"
 }
 
 pub fn memory(bytes: Int) -> Text {

@@ -1,9 +1,9 @@
 // Finds where one more field costs least, if no other field may change its place in the order.
-import ./cache { straddles_in_page }
 import ./field { Alignment, Field }
 import ./layout { Slot, end_of, lay_out }
 import ./pair { Side }
 import ./record { Record }
+import ./straddle_rates { straddles_per_million }
 
 // Of the places that add the fewest bytes, this takes the one with the fewest straddles, then the
 // one that changes the fewest offsets, and then the last.
@@ -35,18 +35,17 @@ fn bytes_with(record: Record, field: Field, position: Size) -> Int {
 }
 
 // Less is better, and the fields are in order of importance.
-data Cost { bytes: Int = 0, straddles: Int = 0, shifted: Int = 0 }
+data Cost { bytes: Int = 0, straddles: Int, shifted: Int = 0 }
 Cost is Ordered
 
 fn cost_at(record: Record, field: Field, position: Size) -> Cost {
   claim result.bytes == bytes_with(record, field, position)
 
   fields = with_field(record.fields, field, position)
-  var cost = Cost {}
+  var cost = Cost { straddles: straddles_per_million(fields, record.machines) }
   for side in Side.all {
     (before, after) = (lay_out(record.fields, side), lay_out(fields, side))
     cost.bytes += after.size
-    cost.straddles += straddles_in_page(fields, side, record.machines.at(side))
     for i in position..before.slots.size {
       if before.slots[i].offset != after.slots[i + 1].offset { cost.shifted += 1 }
     }

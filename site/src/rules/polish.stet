@@ -1,11 +1,12 @@
 // Many orders are equally small. This looks among them for one that's kinder to the cache, and then
 // for one that makes a shorter patch. It moves a field at a time, so it may miss the best.
-import ./cache { straddlers, straddles_in_page }
+import ./cache { straddlers }
 import ./field { Field }
 import ./layout { lay_out }
 import ./moves { moved_ids }
 import ./pair { Pair, Side, both }
 import ./record { Record, with_move }
+import ./straddle_rates { straddles_per_million }
 
 // How many fields may be laid out over all the trials, so that a long record doesn't stall the
 // page.
@@ -54,7 +55,7 @@ fn Candidate.consider(edit self, take fields: List<Field>, record: Record, limit
 fn cost_of(record: Record, fields: [Field]) -> Cost {
   Cost {
     bytes: Side.all.sum(side => lay_out(fields, side).size),
-    straddles: Side.all.sum(side => straddles_in_page(fields, side, record.machines.at(side))),
+    straddles: straddles_per_million(fields, record.machines),
     moves: moved_ids(record.fields, fields).size,
   }
 }

@@ -8,7 +8,7 @@ import ../rules/moves { moved_ids }
 import ../rules/pair { Side }
 import ../rules/record { Record }
 import ../rules/suggestion { Suggestion }
-import ../wording { counted, field_name, machine_name, memory }
+import ../wording { counted, field_name, machine_name, memory, straddle_warning }
 import ../workspace
 import ./tint { hue_of }
 
@@ -87,7 +87,7 @@ fn gain(record: Record, order: [Field], side: Side) -> Text {
   (before, after) = (lay_out(record.fields, side).size, lay_out(order, side).size)
   saved = memory_for(record.copies, before, machine.page_size)
     - memory_for(record.copies, after, machine.page_size)
-  size = if before == after {
+  var text = if before == after {
     "stays at {counted(before, "byte")}."
   } else {
     "{before.with_commas()} → {counted(after, "byte")}, which frees {memory(saved)}."
@@ -95,9 +95,10 @@ fn gain(record: Record, order: [Field], side: Side) -> Text {
 
   had = straddles_in_page(record.fields, side, machine)
   has = straddles_in_page(order, side, machine)
-  if had == has {
-    size
-  } else {
-    "{size}\nStraddles per page: {had.with_commas()} → {has.with_commas()}."
+  if had != has {
+    text += "\nStraddles per page: {had.with_commas()} → {has.with_commas()}."
   }
+
+  if straddle_warning(record, order, side) is some(warning) { text += "\n{warning}." }
+  text
 }

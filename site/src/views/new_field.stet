@@ -1,7 +1,6 @@
 // Tries out one more field, and says what it would cost before it's added.
 import browser
 import storage
-import ../rules/cache { straddles_in_page }
 import ../rules/field { Field }
 import ../rules/layout { lay_out }
 import ../rules/machine { memory_for }
@@ -9,7 +8,7 @@ import ../rules/pair { Side }
 import ../rules/placement { best_position, with_field }
 import ../rules/record { Record, max_fields }
 import ../rules/samples { Kind }
-import ../wording { counted, field_name, machine_name, memory }
+import ../wording { counted, field_name, machine_name, memory, straddle_warning }
 import ../workspace
 import ./field_boxes { FieldBoxes, Headings }
 
@@ -87,14 +86,11 @@ view Place(record: Record, field: Field, position: Size, ...button) {
   <div class="place">
     <button ...><span>"Add {place_name(record, position)}"</span></button>
     for side in Side.all {
-      machine = record.machines.at(side)
       (before, after) = (lay_out(record.fields, side).size, lay_out(@grown, side).size)
-      straddles =
-        straddles_in_page(@grown, side, machine) - straddles_in_page(record.fields, side, machine)
       <p class={if before == after { "success" } else { "warning" }}>
         <b>{machine_name(record, side)}</b> " {price(record, side, before, after)}"
-        if straddles > 0 {
-          <span class="danger">", +{counted(straddles, "straddle")} per page"</span>
+        if straddle_warning(record, @grown, side) is some(warning) {
+          <br/><span class="danger">{warning}</span>
         }
       </p>
     }

@@ -13,7 +13,7 @@ test "a field that fits a hole is free there" {
   expect tab.texts(css(".place button")) == ["Add at the end", "Add after window"]
   expect tab.texts(css(".place p")) == [
     "Heron +8 bytes, +8.3 MiB",
-    "Wren +4 bytes, +3.9 MiB, +6 straddles per page",
+    "Wren +4 bytes, +3.9 MiB Straddling more often: last_seen (7 of 53), sent (7 of 53)",
     "Heron free: it uses padding",
     "Wren free: it uses padding",
   ]
@@ -67,7 +67,8 @@ test "a place that makes busy fields straddle says so" {
   tab.click("Use this order")
 
   // With 88 bytes to a record, address straddles in one of every eight, of the page's 93.
-  expect tab.texts(css(".place p"))[0] == "Heron +8 bytes, +7.4 MiB, +12 straddles per page"
+  expect tab.texts(css(".place p"))[0]
+    == "Heron +8 bytes, +7.4 MiB Straddling more often: address (12 of 93)"
 }
 
 test "a field that's being tried out is still there after a reload" {
