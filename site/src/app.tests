@@ -81,3 +81,11 @@ test "every box and toggle is as it was after a reload" {
   tab.reload()
   expect tab.screen() == before.replace("[Undo]", "[Undo, disabled]")
 }
+
+test "a phone's bar doesn't pass off a preview's sizes as the record's" {
+  tab = open_tab("/")
+  tab.resize(360, 740)
+  tab.click("Preview")
+  expect tab.texts(css(".summary-bar p")) == ["Heron 80 B, 3 wasted", "Wren 64 B, 3 wasted"]
+  expect tab.has_text(css(".summary-bar"), "In the suggested order")
+}
