@@ -1,5 +1,5 @@
 import json
-import test_tabs { css, open_tab }
+import test_tabs { css, open_tab, role }
 import ./rules/field { Field }
 import ./rules/helpers { plain }
 import ./rules/record { Record }
@@ -88,4 +88,19 @@ test "a phone's bar doesn't pass off a preview's sizes as the record's" {
   tab.click("Preview")
   expect tab.texts(css(".summary-bar p")) == ["Heron 80 B, 3 wasted", "Wren 64 B, 3 wasted"]
   expect tab.has_text(css(".summary-bar"), "In the suggested order")
+}
+
+test "every part of the page that a preview changes says so, until the preview ends" {
+  tab = open_tab("/")
+  tab.resize(360, 740)
+  tab.click(role(:tab, each("Offsets", "Text for a commit message")))
+  parts = css(".panel, main > aside")
+  before = tab.texts(parts)
+  tab.click("Preview")
+  for i, text in tab.texts(parts) {
+    expect text.contains("In the suggested order") == (text != before[i])
+  }
+
+  tab.click("Preview")
+  expect tab.texts(parts) == before
 }
