@@ -33,6 +33,7 @@ h3 {
 }
 
 .panel {
+  position: relative;
   display: flex;
   flex-direction: column;
   gap: 0.75rem;

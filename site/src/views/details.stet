@@ -9,6 +9,7 @@ import ../rules/layout { lay_out }
 import ../rules/pair { Side }
 import ../rules/record { Record, max_fields }
 import ../wording { field_name, machine_name }
+import ./preview_badge { PreviewBadge }
 import ./tint { hue_of }
 
 table Form | title: Str {
@@ -34,6 +35,7 @@ pub view Details(record: Record, order: [Field]) {
   var shown = Form.offsets
 
   <section class="panel" aria-label="Details">
+    <PreviewBadge/>
     <tabs.Tabs
       id="details"
       aria-label="Details"

@@ -58,14 +58,4 @@ header h2 {
   text-align: center;
 }
 
-.previewing {
-  position: relative;
-  border: 1px dashed var(--primary-text);
-}
-
-.previewing > .badge {
-  position: absolute;
-  top: 0;
-  left: 50%;
-  translate: -50% -50%;
-}
+.previewing { border: 1px dashed var(--primary-text) }

@@ -8,6 +8,7 @@ import ../workspace
 import ./machine_settings { MachineSettings }
 import ./map_view { ByteMap }
 import ./page_map { PageMap, RecordPicker }
+import ./preview_badge { PreviewBadge }
 
 pub view MachinePanel(fields: [Field], side: Side) {
   var chosen_record = 0
@@ -20,7 +21,7 @@ pub view MachinePanel(fields: [Field], side: Side) {
     class.previewing={workspace.is_previewing}
     aria-label={@name}
   >
-    if workspace.is_previewing { <span class="badge primary">"In the suggested order"</span> }
+    <PreviewBadge/>
     <header>
       <h2>{@name}</h2>
       <MachineSettings side={side}/>

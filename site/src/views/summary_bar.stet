@@ -4,6 +4,7 @@ import ../rules/layout { lay_out }
 import ../rules/pair { Side }
 import ../rules/record { Record }
 import ../wording { machine_name }
+import ./preview_badge { PreviewBadge }
 import ./tint { hue_of }
 
 pub view SummaryBar(record: Record, fields: [Field]) {
@@ -28,5 +29,6 @@ pub view SummaryBar(record: Record, fields: [Field]) {
         </div>
       </div>
     }
+    <PreviewBadge/>
   </aside>
 }
