@@ -192,3 +192,31 @@ test "a busy field is moved off a line's edge, even at the end of a long record"
     expect straddles_in_page(order, side, record.machines.at(side)) == 0
   }
 }
+
+// Every sixth field is a lock.
+fn locked_fields(seed: Int, length: Length) -> List<Field> {
+  var fields = usual_fields(seed, length)
+  for position in 5..length by 6 {
+    fields[position] = Field { ..fields[position], shapes: lock, count: 1 }
+  }
+
+  fields
+}
+
+// The most that moving one field saves, without growing on either machine.
+fn saved_by_one_move(record: Record) -> Int {
+  var least = both_sizes(record.fields)
+  for from in record.fixed..record.fields.size {
+    for to in record.fixed..record.fields.size {
+      moved = with_move(record.fields, from, to)
+      if both_sizes(moved) < least and is_never_larger(moved, record) { least = both_sizes(moved) }
+    }
+  }
+
+  both_sizes(record.fields) - least
+}
+
+test "a long record isn't left a line too large for want of one move" {
+  order = suggest(record_of(locked_fields(0, 64))).fields
+  expect saved_by_one_move(record_of(order)) == 0
+}
