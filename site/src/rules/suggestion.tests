@@ -220,3 +220,12 @@ test "a long record isn't left a line too large for want of one move" {
   order = suggest(record_of(locked_fields(0, 64))).fields
   expect saved_by_one_move(record_of(order)) == 0
 }
+
+test "however long the record, no one move makes its suggestion tighter" (
+  seed: u32,
+  length: Length,
+) {
+  set_time_limit(120s)
+  record = record_of(locked_fields(seed, length), fixed: seed % 4)
+  expect saved_by_one_move(Record { ..record, fields: suggest(record).fields }) == 0
+}
