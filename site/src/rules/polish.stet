@@ -2,7 +2,7 @@
 // for one that makes a shorter patch. It moves a field at a time, so it may miss the best.
 import ./cache { straddlers }
 import ./field { Field }
-import ./layout { lay_out }
+import ./layout { lay_out, record_alignment, round_up }
 import ./moves { moved_ids }
 import ./pair { Pair, Side, both }
 import ./record { Record, with_move }
@@ -27,13 +27,47 @@ pub fn polish(record: Record, start: [Field]) -> Candidate {
     for from in straddlers_first(base.fields, record) {
       for to in record.fixed..start.size {
         work += start.size
-        if work > max_work { return best }
+        if work > max_work { return tightened(best, record, limits) }
         best.consider(with_move(base.fields, from, to), record, limits)
       }
     }
 
     if best.cost == base.cost { return best }
   }
+}
+
+// Once the work has run out, this makes just the moves that save bytes, until none is left.
+fn tightened(take best: Candidate, record: Record, limits: Pair<Int>) -> Candidate {
+  loop {
+    bytes = best.cost.bytes
+    for from in record.fixed..record.fields.size {
+      base = copy best.fields
+      sizes = both(side => sizes_after_moving(from, base, side))
+      for to in record.fixed..base.size {
+        if sizes.left[to] + sizes.right[to] < best.cost.bytes {
+          best.consider(with_move(base, from, to), record, limits)
+        }
+      }
+    }
+
+    if best.cost.bytes == bytes { return best }
+  }
+}
+
+// The record's size for each position that one field could move to. This is much quicker than
+// laying each order out, and only picks the moves to consider.
+fn sizes_after_moving(from: Size, fields: [Field], side: Side) -> List<Int> {
+  strictest = record_alignment(fields, side)
+  var order = with_move(fields.map(field => (field.alignment(side), field.bytes(side))), from, 0)
+  var sizes = List<Int>()
+  for to in 0..order.size {
+    if to > 0 { order.swap(to - 1, to) }
+    var end = 0
+    for (alignment, bytes) in order { end = round_up(end, alignment) + bytes }
+    sizes.push(round_up(end, strictest))
+  }
+
+  sizes
 }
 
 // The free fields' positions. A long record runs out of work before it has tried moving them all.
