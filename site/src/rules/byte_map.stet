@@ -88,6 +88,10 @@ pub fn byte_map(layout: Layout, start: Int, line_size: LineSize) -> List<Line> {
     }
   }
 
+  // A cache line is never drawn as two boxes, where a safe field would seem to straddle.
+  claim every i in 1..result.size { result[i].first == result[i - 1].last + 1 }
+  claim every line in result { line.rows.size > 0 }
+
   rows = rows_of(pieces_of(layout, start, line_size), proof_only(line_size))
   var lines = List<Line>()
   for at, row in rows {

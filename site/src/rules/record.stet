@@ -95,6 +95,7 @@ pub fn Record.move(edit self, id: Int, to: Size) {
 // Fixes every field up to this one. If it's fixed already, frees it and those after it.
 pub fn Record.toggle_fixed(edit self, id: Int) {
   claim identical(self, Record { ..old self, fixed: @fixed })
+  claim @fixed == old @fixed or any field in @fields { field.id == id }
   claim every at, field in @fields {
     if field.id == id {
       @fixed == if at < old @fixed { at } else { at + 1 }

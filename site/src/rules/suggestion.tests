@@ -229,3 +229,11 @@ test "however long the record, no one move makes its suggestion tighter" (
   record = record_of(locked_fields(seed, length), fixed: seed % 4)
   expect saved_by_one_move(Record { ..record, fields: suggest(record).fields }) == 0
 }
+
+test "with twenty fields, the polish has time to finish, so a suggestion brings no other" {
+  set_time_limit(120s)
+  for seed in 0..30 {
+    order = suggest(record_of(usual_fields(seed, 20))).fields
+    expect suggest(record_of(order)).fields == order
+  }
+}
