@@ -8,18 +8,32 @@ web page with no server, written in Stet, whose pages are experimental.
     stet prove          # proves the claims
     stet test           # runs the tests, a few of which need Chromium
 
+## Questions for the owner
+
+- **Should each item of an array be aligned?** Today only the field's start is, so two items of size
+  10 and alignment 16 take 20 bytes, and the second is misaligned. An array of such a type in C takes
+  32. The page could round each item up, or warn.
+- **Does a short patch matter more than straddles?** Today bytes come first, then straddles, then
+  moves, and an offer for 64 usual fields moves about 40. The page could put moves before straddles.
+- **Should an order be offered if it frees no memory?** Today it is, and says "frees 0 B", when the
+  record shrinks but no more fit in a page. The page could keep quiet then.
+- **Are the limits enough?** A record of 65 fields can't be entered, nor can an array of no length,
+  and a buffer of 16,384 bytes has to be given as 4,096 × 4.
+
 ## Using it
 
 - **Edit a field's count, size or alignment,** and both byte maps follow. Drag a row by its handle
   to move it. The flame marks a field as busy, and the pin fixes it and those above it in place.
 - **One more field** says what a new field would cost at the end, and where it would cost least.
+  It names each busy field that would straddle in a larger share of the records.
 - **The suggested order** says which fields to move, and the memory and straddles that would follow.
   Preview it or use it.
 - **The tiles** under a map are the records in one page. A field that's safe in the first record can
   straddle in the third, so click a tile, or use the slider, to map that one.
-- Click a machine's line and page sizes to change them, or its name.
+- Click a machine's line and page sizes to change them, or to rename the machine.
 
 The record is kept in your browser. There's Undo, a link to share, and text for a commit message.
+The page asks before a sample or a link replaces your work, since Undo doesn't outlast a reload.
 
 ## The rules
 
@@ -34,7 +48,7 @@ These are **proved**, for every record, by the claims in site/src/rules:
 - In a given record, a field is said to straddle just when its first and last bytes are in different
   cache lines. The counts of busy fields that straddle in a page are exact.
 - The byte map has each byte of the record once, in order, as its field's, a hole's or the tail's.
-  Each row has the right address, and is put under the right cache line.
+  Each row has the right address, and is put under the right cache line, which is drawn once.
 - Adding, removing or dragging a field keeps the others as they were, in order, and pinned or free.
   The field lands at the position that was asked for. Pinning changes only how many are pinned.
 - The place that's picked for a new field is never among the fixed ones, and no other free place
@@ -59,9 +73,11 @@ These are **only tested**:
   a tighter order may exist.
 - Records of 20 to 64 fields are still tightened. Integers, pointers and arrays of them, with no
   pins, get as small as their bytes allow. Over fixed samples, records with a few line-aligned locks
-  lose at least three quarters of their padding, and those with odd shapes lose a third.
+  lose at least three quarters of their padding, and those with odd shapes lose a third. With locks,
+  no single move makes the suggestion tighter.
 - Choosing among equally small orders or places, by straddles and moves. The fields that are marked
   to move are compared with every other choice, on eight fields.
+- Which busy fields a new field or order would make straddle more often.
 - All that the page draws, and editing, Undo, saving and links. Page tests read the figures back and
   compare them with answers that were worked out by hand.
 
@@ -75,14 +91,19 @@ These are **only tested**:
   larger than a page takes whole pages of its own.
 - "Tighter" goes by the sum of the two sizes. Among equally small orders, the page looks for fewer
   straddles and then for fewer moves, though it may miss the fewest. So a smaller order can have more
-  straddles, and the page says when it does. From about 40 free fields, it has time for only one
-  such move, so using a suggestion may bring another.
+  straddles, and the page names the fields that suffer. From about 30 free fields, it has time for
+  only a move or two that save no bytes, so using a suggestion may bring another.
+- Straddles are compared per record, and the two machines count alike, whatever their page sizes. A
+  field straddles once, however many lines it touches.
 - A field that's dragged in among the pinned ones is pinned, and one that's dragged out is freed.
 - There can be 64 fields, sizes and counts up to 9,999, and a billion copies.
 - The buttons from `u8` to `pointer` fill in sizes for a 64-bit machine on the left and a 32-bit one
   on the right, whatever the machines are called.
-- A change in another tab shows up in this one, and clears its Undo. A saved record that can't be
-  read gives way to the first sample.
+- A change in another tab shows up in this one, and clears its Undo. Each tab keeps its own "One
+  more field" until it's closed.
+- If the saved record can't be read, the page says so, and shows the first sample, or a record that
+  an earlier version saved. The text is kept in local storage, under a key that's `record` or ends in
+  `record.unread`.
 
 ## The code
 
