@@ -8,18 +8,6 @@ web page with no server, written in Stet, whose pages are experimental.
     stet prove          # proves the claims
     stet test           # runs the tests, a few of which need Chromium
 
-## Questions for the owner
-
-- **Should each item of an array be aligned?** Today only the field's start is, so two items of size
-  10 and alignment 16 take 20 bytes, and the second is misaligned. An array of such a type in C takes
-  32. The page could round each item up, or warn.
-- **Does a short patch matter more than straddles?** Today bytes come first, then straddles, then
-  moves, and an offer for 64 usual fields moves about 40. The page could put moves before straddles.
-- **Should an order be offered if it frees no memory?** Today it is, and says "frees 0 B", when the
-  record shrinks but no more fit in a page. The page could keep quiet then.
-- **Are the limits enough?** A record of 65 fields can't be entered, nor can an array of no length,
-  and a buffer of 16,384 bytes has to be given as 4,096 × 4.
-
 ## Using it
 
 - **Edit a field's count, size or alignment,** and both byte maps follow. Drag a row by its handle
@@ -81,22 +69,33 @@ These are **only tested**:
 - All that the page draws, and editing, Undo, saving and links. Page tests read the figures back and
   compare them with answers that were worked out by hand.
 
+## What the owner decided
+
+- **A short patch comes before straddles.** Bytes come first. Among equally small orders, the page
+  takes the one with the fewest moves, and only then the one with the fewest straddles. With up to
+  eight free fields that choice is exact, and with more it may miss the fewest moves. Where no
+  smaller order is found, it looks for fewer straddles, and then for fewer moves. Either way, it
+  names the fields that would straddle more often.
+- **An order that frees no memory is still offered,** since it makes room for the next field. After
+  "frees 0 B", and after a new field's "+0 B", the page gives the first reason that's true: as many
+  records fit in a page, each takes as many pages, or all the copies take as many pages.
+- **Only an array's start is aligned,** as with C's `_Alignas`. A field takes size × count bytes, so
+  sixteen u32s that start on a cache line take 64.
+- **The limits** are 64 fields, sizes and counts from 1 to 9,999, and a billion copies.
+
 ## Where the brief is silent
 
 - An alignment is a power of two, up to 4,096. A record is aligned as its strictest field is, and is
   padded to a multiple of that.
-- A field takes size × count bytes, and only its start is aligned, as with C's `_Alignas`. There are
-  no bit fields, unions or arrays of no length.
+- There are no bit fields or unions.
 - Records lie end to end from the start of a page, and none is split between pages. One that's
   larger than a page takes whole pages of its own.
-- "Tighter" goes by the sum of the two sizes. Among equally small orders, the page looks for fewer
-  straddles and then for fewer moves, though it may miss the fewest. So a smaller order can have more
-  straddles, and the page names the fields that suffer. From about 30 free fields, it has time for
-  only a move or two that save no bytes, so using a suggestion may bring another.
+- "Tighter" goes by the sum of the two sizes. A short patch can leave straddles that more moves would
+  cure, so using a tighter order may bring an offer for fewer straddles. From about 30 free fields,
+  that offer has time for only a move or two, so using it may bring another.
 - Straddles are compared per record, and the two machines count alike, whatever their page sizes. A
   field straddles once, however many lines it touches.
 - A field that's dragged in among the pinned ones is pinned, and one that's dragged out is freed.
-- There can be 64 fields, sizes and counts up to 9,999, and a billion copies.
 - The buttons from `u8` to `pointer` fill in sizes for a 64-bit machine on the left and a 32-bit one
   on the right, whatever the machines are called.
 - A change in another tab shows up in this one, and clears its Undo. Each tab keeps its own "One
