@@ -94,3 +94,26 @@ test "a field that's dragged down lands where it was dropped" {
   expect order(tab).starts_with("links state last_seen refs ports")
   expect tab.count(css(".pin[aria-pressed=true]")) == 1
 }
+
+test "a size of 4k is refused in words, and isn't taken for 4" {
+  sentence = "A size is from 1 to 9,999 bytes."
+  tab = open_tab("/")
+
+  // Asking about layout moves the test to Chromium, whose number fields drop letters.
+  expect not tab.overflows_horizontally(css("html"))
+  tab.type("Size of route on Heron", "4k")
+  expect tab.is_visible(sentence)
+  tab.press("tab")
+  expect tab.value("Size of route on Heron") == "8" and not tab.screen().contains(sentence)
+  expect sizes(tab) == ["96", "72"]
+}
+
+test "a count that's too large is refused in words" {
+  sentence = "A count is from 1 to 9,999."
+  tab = open_tab("/")
+  tab.type("Count of state", "16384")
+  expect tab.is_visible(sentence)
+  tab.press("tab")
+  expect tab.value("Count of state") == "1" and not tab.screen().contains(sentence)
+  expect sizes(tab) == ["96", "72"]
+}
