@@ -66,6 +66,8 @@ These are **only tested**:
 - Choosing among equally small orders or places, by straddles and moves. The fields that are marked
   to move are compared with every other choice, on eight fields.
 - Which busy fields a new field or order would make straddle more often.
+- What's typed in a number's box is either taken as written or refused in words. Each kind of box is
+  tried in Chromium, with its limits and with drawn keys.
 - All that the page draws, and editing, Undo, saving and links. Page tests read the figures back and
   compare them with answers that were worked out by hand.
 
@@ -95,6 +97,9 @@ These are **only tested**:
   that offer has time for only a move or two, so using it may bring another.
 - Straddles are compared per record, and the two machines count alike, whatever their page sizes. A
   field straddles once, however many lines it touches.
+- While a size, a count or the copies are anything but a whole number within the limits, a sentence
+  beside the box gives them. The figures are for the number from before the edit, which comes back
+  when the box is left, and "One more field" adds nothing. Commas are allowed, as in 4,096.
 - A field that's dragged in among the pinned ones is pinned, and one that's dragged out is freed.
 - The buttons from `u8` to `pointer` fill in sizes for a 64-bit machine on the left and a 32-bit one
   on the right, whatever the machines are called.
@@ -110,7 +115,7 @@ site/src/rules has the rules, with no vars or views. Start at layout.stet and su
 site/src/workspace.stet has the state, and site/src/views draws it.
 
 The page uses Stet's look, icons, sortable, data_table, code_view, undo, dialog, menus, tabs, toasts,
-tooltips and shortcuts. These parts were left:
+tooltips, floating and shortcuts. These parts were left:
 
 - data_table and its grid, for the field editor: its rows are dragged, and sortable can't move a
   table's rows.

@@ -13,7 +13,7 @@
   gap: 0 2px;
 }
 
-input, select {
+.boxes :global(input), .boxes select {
   width: 100%;
   min-width: 0;
   height: 1.75rem;
@@ -24,21 +24,15 @@ input, select {
   font: 0.8rem var(--mono);
 }
 
-select {
+.boxes select {
   padding-left: 0.35rem;
   background-position: right 8px center, right 4px center;
   background-size: 4px 4px;
 }
 
-input[type=number] {
-  appearance: textfield;
-  text-align: center;
-}
+.boxes :global(input[inputmode=numeric]) { text-align: center }
 
-input::-webkit-inner-spin-button { display: none }
-input:invalid { outline: 2px solid var(--destructive) }
-
-input.name {
+.boxes input.name {
   padding-left: 0.45rem;
   border-color: transparent;
   text-overflow: ellipsis;

@@ -4,6 +4,7 @@ import ../rules/field { Alignment, Field, Shape }
 import ../rules/pair { Side }
 import ../wording { machine_name }
 import ../workspace
+import ./number_box { NumberBox }
 import ./tint { hue_of }
 
 const alignments: [Alignment] = [1, 2, 4, 8, 16, 32, 64, 128, 256, 512, 1024, 2048, 4096]
@@ -24,8 +25,9 @@ pub view Headings() {
 }
 
 // `subject` is what the labels call the field, and `on.revise` comes after each change to it.
-pub view FieldBoxes(edit field: Field, subject: Str, on.revise) {
-  <div class="boxes" on.input={on.revise()} on.change={on.revise()}>
+// `on.refuse` says whether a box is refusing what's typed in it.
+pub view FieldBoxes(edit field: Field, subject: Str, on.revise, on.refuse: Bool) {
+  <div class="boxes" role="presentation" on.input={on.revise()} on.change={on.revise()} on.keydown.up={on.revise()} on.keydown.down={on.revise()}>
     <input
       class="name tinted"
       style.--hue={hue_of(@field)}
@@ -36,15 +38,15 @@ pub view FieldBoxes(edit field: Field, subject: Str, on.revise) {
       autocapitalize="off"
       value={edit @field.name}
     />
-    <input
-      type="number"
-      min="1"
-      max="9999"
+    <NumberBox
       aria-label="Count of {subject}"
-      value={edit @field.count}
+      number={@field.count}
+      quantity={:count}
+      on.enter={@field.count = value}
+      on.refuse={on.refuse(value)}
     />
-    <ShapeBoxes shape={edit @field.shapes.left} subject={subject} side={:left}/>
-    <ShapeBoxes shape={edit @field.shapes.right} subject={subject} side={:right}/>
+    <ShapeBoxes shape={edit @field.shapes.left} subject={subject} side={:left} on.refuse={on.refuse(value)}/>
+    <ShapeBoxes shape={edit @field.shapes.right} subject={subject} side={:right} on.refuse={on.refuse(value)}/>
     <button
       type="button"
       class="ghost icon toggle busy"
@@ -61,11 +63,17 @@ pub view FieldBoxes(edit field: Field, subject: Str, on.revise) {
   </div>
 }
 
-view ShapeBoxes(edit shape: Shape, subject: Str, side: Side) {
+view ShapeBoxes(edit shape: Shape, subject: Str, side: Side, on.refuse: Bool) {
   live whose = "{subject} on {machine_name(workspace.record, side)}"
 
   <div class="shape">
-    <input type="number" min="1" max="9999" aria-label="Size of {@whose}" value={edit @shape.size}/>
+    <NumberBox
+      aria-label="Size of {@whose}"
+      number={@shape.size}
+      quantity={:size}
+      on.enter={@shape.size = value}
+      on.refuse={on.refuse(value)}
+    />
     <select aria-label="Alignment of {@whose}" value={edit @shape.alignment}>
       for alignment in alignments { <option value="{alignment}">"{alignment}"</option> }
     </select>

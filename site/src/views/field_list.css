@@ -4,8 +4,7 @@ header {
   gap: 0.75rem;
 }
 
-header input { font-family: var(--mono) }
-header input:invalid { outline: 2px solid var(--destructive) }
+header :global(input) { font-family: var(--mono) }
 
 .fields { gap: 0 }
 

@@ -5,6 +5,7 @@ import ../rules/field { Field }
 import ../wording { field_name }
 import ../workspace
 import ./field_boxes { FieldBoxes, Headings }
+import ./number_box { NumberBox }
 import ./spotlight
 
 pub view FieldList() {
@@ -35,14 +36,6 @@ pub view FieldList() {
 }
 
 view RecordHeading() {
-  var copies = workspace.record.copies
-
-  task follow_record {
-    restart on workspace.record.copies
-
-    @copies = workspace.record.copies
-  }
-
   <header>
     <label>
       "Record"
@@ -55,17 +48,18 @@ view RecordHeading() {
     </label>
     <label>
       "Copies in memory"
-      <input
-        inputmode="numeric"
-        value={edit @copies}
-        on.input={workspace.type_in(it => it.copies = @copies)}
+      <NumberBox
+        aria-label="Copies in memory"
+        number={workspace.record.copies}
+        quantity={:copies}
+        on.enter={workspace.type_in(it => it.copies = value)}
       />
     </label>
   </header>
 }
 
 view FieldRow(field: Field) {
-  // The boxes are tied to a copy, so that a half-typed number stays in its box.
+  // The boxes edit a copy, since only the workspace may change the record.
   var draft = field
   live name = field_name(field)
   live is_fixed = workspace.record.position_of(field.id) is some(at) and at < workspace.record.fixed

@@ -17,6 +17,7 @@ pub view NewField(record: Record) {
   live saved =
     storage.slot("new_field", Field { id: 0, name: "", shapes: Kind.u16.shapes() }, area: :session)
   var draft = Field { ..@saved.value, id: record.unused_id() }
+  var is_refusing = false
   live best = best_position(record, @draft)
 
   task save_draft {
@@ -67,9 +68,16 @@ pub view NewField(record: Record) {
       >
         <div>
           <Headings/>
-          <FieldBoxes field={edit @draft} subject="the new field"/>
+          <FieldBoxes field={edit @draft} subject="the new field" on.refuse={@is_refusing = value}/>
         </div>
-        <div class="places">
+        // Nothing is added while a box is refusing, and a press here leaves the focus in it.
+        // Otherwise it would go back to its old number, and the click would add a field with that.
+        <div
+          class="places"
+          role="presentation"
+          on.mousedown={if @is_refusing { event.prevent_default() }}
+          on.click={if @is_refusing { event.prevent_default() }}
+        >
           <Place record={record} field={@draft} position={record.fields.size}/>
           if @best < record.fields.size {
             <Place record={record} field={@draft} position={@best} id="add-at-best"/>

@@ -4,6 +4,7 @@ import test_tabs { BrowserTab, css, open_tab }
 import ../rules/field { Field }
 import ../rules/record { Record }
 import ../rules/samples { Kind, Sample }
+import ./reading { sizes }
 
 with test_tabs
 
@@ -71,4 +72,65 @@ test "what's typed in any number's box is taken as written, or refused in words"
     expect tab.value(entry.label).to_int() == expected[Int(entry)] and in_use(tab) == expected
     expect not tab.screen().contains(entry.limits) and tab.count(css("#notices *")) == 0
   }
+}
+
+test "a number may be written as the sentence writes it" {
+  tab = open_tab("/")
+  tab.type("Size of route on Heron", "9,999")
+  tab.type("Copies in memory", "2,000,000")
+  expect in_use(tab)[..3] == [2_000_000, 1, 9999]
+}
+
+test "neither Enter nor a click adds a field while one of its boxes is refusing" {
+  set_time_limit(120s)
+  entry = each(Entry.new_count, Entry.new_right)
+  tab = open_tab("/")
+  expect not tab.overflows_horizontally(css("html"))
+  for text in ["4k", "16384", ""] {
+    tab.type(entry.label, text)
+    tab.press("enter")
+    tab.click("Add at the end")
+    expect tab.count(css(".fields li")) == 12
+    expect tab.is_visible(entry.limits) and tab.is_focused(entry.label)
+  }
+
+  tab.type(entry.label, "3")
+  tab.click("Add at the end")
+  expect tab.value(entry.label.replace("the new field", "field_12")) == "3"
+}
+
+test "a click that leaves a refused box still does its own work" {
+  tab = open_tab("/")
+  expect not tab.overflows_horizontally(css("html"))
+  tab.type("Size of the new field on Heron", "4k")
+  tab.click("pointer")
+  tab.type("Size of route on Heron", "4k")
+  tab.click("Add at the end")
+  expect sizes(tab) == ["104", "76"] and tab.value("Size of route on Heron") == "8"
+  expect not tab.screen().contains(size_limits)
+}
+
+test "a refused box goes back to a number that came from Undo, or from another tab" {
+  (tab, other) = (open_tab("/"), open_tab("/"))
+  tab.type("Count of route", "5")
+  tab.click("Undo")
+  tab.type("Count of route", "4k")
+  expect in_use(tab)[1] == 1
+  other.type("Count of route", "3")
+  expect tab.value("Count of route") == "3" and not tab.is_visible(count_limits)
+  tab.type("Count of route", "4k")
+  tab.press("tab")
+  expect tab.value("Count of route") == "3" and in_use(tab)[1] == 3
+}
+
+test "the arrow keys step a number, as far as its limits" {
+  tab = open_tab("/")
+  tab.press_in("Count of route", "down")
+  expect tab.value("Count of route") == "1"
+  tab.press("up")
+  expect tab.value("Count of route") == "2" and sizes(tab) == ["104", "76"]
+  tab.type("Size of route on Wren", "9999")
+  tab.press("up")
+  tab.press("down")
+  expect in_use(tab)[3] == 9998
 }

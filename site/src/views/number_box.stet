@@ -1,0 +1,71 @@
+// A box for a whole number, which either takes what's typed as it's written, or refuses it in
+// words. It's a text field, since Chromium's number fields drop the k of "4k" without telling the
+// page.
+import widgets/floating
+
+pub table Quantity | most: Int     | limits: Str {
+  size             | 9999          | "A size is from 1 to 9,999 bytes."
+  count            | 9999          | "A count is from 1 to 9,999."
+  copies           | 1_000_000_000 | "There can be from 1 to a billion copies."
+}
+
+// Only the box that has the focus can be refusing, so they can share an id.
+const sentence_id = "refusal"
+
+// `on.enter` comes at each key, with the number to use. While the text is refused, that's the
+// number from before the edit, and not the digits that were typed so far. `on.refuse` says whether
+// it is.
+pub view NumberBox(number: Int, quantity: Quantity, on.enter: Int, on.refuse: Bool, ...input) {
+  var typed: Int? = number
+  var before = number
+  live is_refused = not (@typed is some(it) and 1 <= it <= quantity.most)
+  live meant = if @typed is some(it) and not @is_refused { it } else { @before }
+
+  // The number can also be changed by Undo, by a button or in another tab.
+  task follow_number {
+    restart on number
+
+    if number != @meant { settle(number) }
+  }
+
+  fn settle(settled: Int) {
+    (@typed, @before) = (settled, settled)
+    on.refuse(false)
+  }
+
+  fn report() {
+    on.enter(@meant)
+    on.refuse(@is_refused)
+  }
+
+  fn step(by: Int) {
+    settle((@meant + by).clamp(1, quantity.most))
+    report()
+  }
+
+  <input
+    inputmode="numeric"
+    autocomplete="off"
+    aria-invalid={@is_refused}
+    aria-describedby={if @is_refused { sentence_id } else { none }}
+    value={edit @typed}
+    on.input={report()}
+    on.keydown.up.prevent={step(1)}
+    on.keydown.down.prevent={step(-1)}
+    on.keydown.enter={if @is_refused { event.prevent_default() } else { settle(@meant) }}
+    on.blur={settle(@meant)}
+    ...
+  />
+  // It floats, so that nothing moves from under a click when it goes.
+  if @is_refused {
+    <floating.Panel
+      id={sentence_id}
+      anchor={floating.element_before(sentence_id)}
+      placement={floating.Placement { side: :top, align: :center }}
+      popup_class="refusal"
+      stops_clicks={false}
+    >
+      <span role="alert">{quantity.limits}</span>
+    </floating.Panel>
+  }
+}
