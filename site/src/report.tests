@@ -1,3 +1,4 @@
+import ./rules/helpers { plain }
 import ./rules/samples { Sample }
 
 test "a report lists fields, holes and the tail" {
@@ -11,5 +12,17 @@ test "a report lists fields, holes and the tail" {
     "    26      1  unit",
     "    27      5  (tail padding)",
     "32 bytes, with 19 of padding",
+  ]
+}
+
+test "a column is widened for a number of eight digits" {
+  fields = [plain("buffer", 4096, 8, count: 4096), plain("flag", 1, 1)]
+  expect report(Sample.blank.record(), fields, :left).lines() == [
+    "record on Heron",
+    "  offset    bytes",
+    "       0 16777216  buffer",
+    "16777216        1  flag",
+    "16777217        7  (tail padding)",
+    "16,777,224 bytes, with 7 of padding",
   ]
 }
