@@ -26,3 +26,24 @@ test "a column is widened for a number of eight digits" {
     "16,777,224 bytes, with 7 of padding",
   ]
 }
+
+type Digits = Int where 0 <= it <= 4
+
+// Each field's size and count are a power of ten, or one less, so numbers of every length come up.
+test "each column is flush right, and as wide as its longest entry or six" (
+  lengths: List<(Digits, Digits)>,
+  side: Side,
+) {
+  fields = lengths.map(((size, count)) => {
+    plain("f", min(10.pow(size), 9999), 8, count: min(10.pow(count), 9999))
+  })
+
+  lines = report(Sample.blank.record(), fields, side).lines()
+  rows = lines[1..lines.size - 1]
+  cells = rows.map(row => row.words().list())
+  widths = [0, 1].map(column => max(6, cells.map(row => row[column].size).max() else 0))
+  for i, row in rows {
+    columns = "{cells[i][0].pad_start(widths[0])} {cells[i][1].pad_start(widths[1])}"
+    expect row == if i == 0 { columns } else { "{columns}  {cells[i][2..].join(" ")}" }
+  }
+}
