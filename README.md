@@ -101,6 +101,7 @@ These are **only tested**:
   beside the box gives them. The figures are for the number from before the edit, which comes back
   when the box is left, and "One more field" adds nothing. Commas are allowed, as in 4,096.
 - A field that's dragged in among the pinned ones is pinned, and one that's dragged out is freed.
+- Each column of the text for a commit message is as wide as its longest entry, and at least six.
 - The buttons from `u8` to `pointer` fill in sizes for a 64-bit machine on the left and a 32-bit one
   on the right, whatever the machines are called.
 - A change in another tab shows up in this one, and clears its Undo. Each tab keeps its own "One

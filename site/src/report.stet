@@ -11,10 +11,10 @@ pub fn report(record: Record, fields: [Field], side: Side) -> Text {
   machine = record.machines.at(side)
   layout = lay_out(fields, side)
   found = straddlers(fields, layout, machine)
-  var lines: List<Text> = ["{record_name(record)} on {machine_name(record, side)}", "offset  bytes"]
+  var rows = List<Row>()
   for index, slot in layout.slots {
     if slot.hole > 0 {
-      lines.push(entry(slot.offset - slot.hole, slot.offset, "(hole)"))
+      rows.push(row_for(slot.offset - slot.hole, slot.offset, "(hole)"))
     }
 
     var label = field_name(fields[index])
@@ -23,18 +23,35 @@ pub fn report(record: Record, fields: [Field], side: Side) -> Text {
       label += " (straddles in {straddler.records} of {records})"
     }
 
-    lines.push(entry(slot.offset, slot.end, label))
+    rows.push(row_for(slot.offset, slot.end, label))
   }
 
   if layout.tail > 0 {
-    lines.push(entry(layout.size - layout.tail, layout.size, "(tail padding)"))
+    rows.push(row_for(layout.size - layout.tail, layout.size, "(tail padding)"))
   }
 
-  lines.push("{counted(layout.size, "byte")}, with {layout.padding().with_commas()} of padding")
-  lines.join("\n")
+  title = "{record_name(record)} on {machine_name(record, side)}"
+  total = "{counted(layout.size, "byte")}, with {layout.padding().with_commas()} of padding"
+  "{title}\n{in_columns(rows)}\n{total}"
 }
 
-fn entry(from: Int, to: Int, label: Str) -> Text {
-  (offset, bytes) = ("{from}", "{to - from}")
-  "{offset.pad_start(6)} {bytes.pad_start(6)}  {label}"
+data Row { offset: Text, bytes: Text, label: Text }
+
+fn row_for(from: Int, to: Int, label: Str) -> Row {
+  Row { offset: "{from}", bytes: "{to - from}", label }
+}
+
+fn in_columns(rows: [Row]) -> Text {
+  var offset_width = 6, bytes_width = 6
+  for row in rows {
+    offset_width = max(offset_width, row.offset.size)
+    bytes_width = max(bytes_width, row.bytes.size)
+  }
+
+  var text = "{"offset".pad_start(offset_width)} {"bytes".pad_start(bytes_width)}"
+  for row in rows {
+    text += "\n{row.offset.pad_start(offset_width)} {row.bytes.pad_start(bytes_width)}  {row.label}"
+  }
+
+  text
 }
