@@ -1,5 +1,6 @@
 // How names and numbers are put into words.
 import ./rules/field { Field }
+import ./rules/machine { memory_for, slab_for }
 import ./rules/pair { Side }
 import ./rules/record { Record }
 import ./rules/straddle_rates { raised_rates }
@@ -31,6 +32,25 @@ pub fn straddle_warning(record: Record, fields: [Field], side: Side) -> Text? {
   })
 
   "Straddling more often: {named.join(", ")}"
+}
+
+// How much more memory the copies take at one size than at another. If it's none, this says why.
+pub fn memory_between(smaller: Int, larger: Int, record: Record, side: Side) -> Text {
+  page_size = record.machines.at(side).page_size
+  taken = memory_for(record.copies, larger, page_size)
+  more = taken - memory_for(record.copies, smaller, page_size)
+  if more > 0 { return memory(more) }
+
+  (tight, loose) = (slab_for(smaller, page_size), slab_for(larger, page_size))
+  reason = if loose.pages == 1 and loose.records == tight.records {
+    "{loose.records.with_commas()} per page"
+  } else if loose.pages > 1 and loose.pages == tight.pages {
+    "{counted(loose.pages, "page")} each"
+  } else {
+    "{counted(taken / page_size, "page")} in all"
+  }
+
+  "0 B (still {reason})"
 }
 
 pub fn memory(bytes: Int) -> Text {

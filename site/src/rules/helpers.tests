@@ -2,6 +2,7 @@ import ./field { Alignment, Count, Field, ItemSize, Shape }
 import ./layout { lay_out }
 import ./machine { Machine }
 import ./pair { Pair, Side, both }
+import ./samples { Kind }
 
 // A field that's the same on both machines. Its id is the first letter of its name.
 pub fn plain(
@@ -13,6 +14,11 @@ pub fn plain(
 ) -> Field {
   shape = Shape { size, alignment }
   Field { id: Int(name[0]), name, shapes: Pair { left: shape, right: shape }, count, is_busy }
+}
+
+// A field of one of the buttons' kinds. Its id is the first letter of its name.
+pub fn usual(name: Str, kind: Kind, count: Count = 1, is_busy: Bool = false) -> Field {
+  Field { id: Int(name[0]), name, shapes: kind.shapes(), count, is_busy }
 }
 
 // Generated fields are small, since that's where padding makes a difference.

@@ -3,12 +3,11 @@ import icons { Icon }
 import ../rules/cache { straddles_in_page }
 import ../rules/field { Field }
 import ../rules/layout { lay_out }
-import ../rules/machine { memory_for }
 import ../rules/moves { moved_ids }
 import ../rules/pair { Side }
 import ../rules/record { Record }
 import ../rules/suggestion { Suggestion }
-import ../wording { counted, field_name, machine_name, memory, straddle_warning }
+import ../wording { counted, field_name, machine_name, memory_between, straddle_warning }
 import ../workspace
 import ./tint { hue_of }
 
@@ -85,12 +84,11 @@ fn why_no_offer(record: Record, suggestion: Suggestion) -> Str {
 fn gain(record: Record, order: [Field], side: Side) -> Text {
   machine = record.machines.at(side)
   (before, after) = (lay_out(record.fields, side).size, lay_out(order, side).size)
-  saved = memory_for(record.copies, before, machine.page_size)
-    - memory_for(record.copies, after, machine.page_size)
   var text = if before == after {
     "stays at {counted(before, "byte")}."
   } else {
-    "{before.with_commas()} → {counted(after, "byte")}, which frees {memory(saved)}."
+    freed = memory_between(after, before, record, side)
+    "{before.with_commas()} → {counted(after, "byte")}, which frees {freed}."
   }
 
   had = straddles_in_page(record.fields, side, machine)

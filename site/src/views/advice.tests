@@ -1,6 +1,6 @@
 import json
 import test_tabs { css, open_tab }
-import ../rules/helpers { Sketch, fields_of, made_worse, plain }
+import ../rules/helpers { Sketch, fields_of, made_worse, plain, usual }
 import ../rules/samples { Kind, Sample }
 import ../rules/suggestion { suggest }
 import ./reading { order, sizes }
@@ -110,4 +110,31 @@ test "an offer names just the busy fields that it makes likelier to straddle" (
   said = gain(record, offered, side)
   expect offered.map(field => field.name).filter(name => said.contains(name))
     == made_worse(record.fields, offered, side, record.machines.at(side))
+}
+
+test "an offer that frees no memory says why" {
+  (count, copies, heron, wren) = each(
+    (
+      100,
+      1_000_000,
+      "816 → 808 bytes, which frees 0 B (still 10 per page).",
+      "808 → 804 bytes, which frees 0 B (still 5 per page).",
+    ),
+    (
+      1200,
+      1_000_000,
+      "9,616 → 9,608 bytes, which frees 0 B (still 2 pages each).",
+      "9,608 → 9,604 bytes, which frees 0 B (still 3 pages each).",
+    ),
+    (
+      1,
+      10,
+      "24 → 16 bytes, which frees 0 B (still 1 page in all).",
+      "16 → 12 bytes, which frees 0 B (still 1 page in all).",
+    ),
+  )
+  fields = [usual("a", :u8), usual("b", :u64, count: count), usual("c", :u8)]
+  tab = open_tab("/")
+  tab.store(:unsent, "record", json.encode(Record { ..Sample.blank.record(), fields, copies }))
+  expect tab.texts(css(".gains p")) == ["Heron {heron}", "Wren {wren}"]
 }

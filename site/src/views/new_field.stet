@@ -3,12 +3,11 @@ import browser
 import storage
 import ../rules/field { Field }
 import ../rules/layout { lay_out }
-import ../rules/machine { memory_for }
 import ../rules/pair { Side }
 import ../rules/placement { best_position, with_field }
 import ../rules/record { Record, max_fields }
 import ../rules/samples { Kind }
-import ../wording { counted, field_name, machine_name, memory, straddle_warning }
+import ../wording { counted, field_name, machine_name, memory_between, straddle_warning }
 import ../workspace
 import ./field_boxes { FieldBoxes, Headings }
 
@@ -119,7 +118,5 @@ fn place_name(record: Record, position: Size) -> Text {
 
 fn price(record: Record, side: Side, before: Int, after: Int) -> Text {
   if before == after { return "free: it uses padding" }
-  page_size = record.machines.at(side).page_size
-  more = memory_for(record.copies, after, page_size) - memory_for(record.copies, before, page_size)
-  "+{counted(after - before, "byte")}, +{memory(more)}"
+  "+{counted(after - before, "byte")}, +{memory_between(before, after, record, side)}"
 }
