@@ -25,10 +25,13 @@ pub fn polish(record: Record, start: [Field]) -> Candidate {
   loop {
     base = copy best
     for from in straddlers_first(base.fields, record) {
+      sizes = both(side => sizes_after_moving(from, base.fields, side))
       for to in record.fixed..start.size {
         work += start.size
         if work > max_work { return tightened(best, record, limits) }
-        best.consider(with_move(base.fields, from, to), record, limits)
+        if sizes.left[to] + sizes.right[to] <= best.cost.bytes {
+          best.consider(with_move(base.fields, from, to), record, limits)
+        }
       }
     }
 
@@ -59,12 +62,19 @@ fn tightened(take best: Candidate, record: Record, limits: Pair<Int>) -> Candida
 fn sizes_after_moving(from: Size, fields: [Field], side: Side) -> List<Int> {
   strictest = record_alignment(fields, side)
   var order = with_move(fields.map(field => (field.alignment(side), field.bytes(side))), from, 0)
-  var sizes = List<Int>()
+  var sizes = List<Int>(), ends = List.filled(order.size, 0)
   for to in 0..order.size {
     if to > 0 { order.swap(to - 1, to) }
-    var end = 0
-    for (alignment, bytes) in order { end = round_up(end, alignment) + bytes }
-    sizes.push(round_up(end, strictest))
+    for at in max(to - 1, 0)..order.size {
+      (alignment, bytes) = order[at]
+      end = round_up(if at == 0 { 0 } else { ends[at - 1] }, alignment) + bytes
+
+      // Past the swap, once a field ends where it did before, so do all the rest.
+      if at >= to and end == ends[at] { break }
+      ends[at] = end
+    }
+
+    sizes.push(round_up(ends[order.size - 1], strictest))
   }
 
   sizes
@@ -81,7 +91,6 @@ fn straddlers_first(fields: [Field], record: Record) -> List<Int> {
 fn Candidate.consider(edit self, take fields: List<Field>, record: Record, limits: Pair<Int>) {
   sizes = both(side => lay_out(fields, side).size)
   if sizes.left > limits.left or sizes.right > limits.right { return }
-  if sizes.left + sizes.right > @cost.bytes { return }
   cost = cost_of(record, fields)
   if cost < @cost { self = Candidate { fields, cost } }
 }
