@@ -35,8 +35,10 @@ pub fn smallest_order(fields: [Field], fixed: Size, max_steps: Int = 3000) -> Fo
     steps_left: max_steps,
   }
 
-  ends = both(side => lay_out(fields[..fixed], side).slots.last()?.end else 0)
-  search.extend(ends, both(side => fields[fixed..].sum(field => field.bytes(side))))
+  search.extend(
+    ends_of(fields[..fixed]),
+    both(side => fields[fixed..].sum(field => field.bytes(side))),
+  )
   Found { fields: search.best, is_smallest: search.steps_left >= 0 }
 }
 
@@ -122,6 +124,10 @@ fn holes_before(field: Field, ends: Pair<Int>) -> Int {
   holes.left + holes.right
 }
 
-fn ends_after(field: Field, ends: Pair<Int>) -> Pair<Int> {
+pub fn ends_of(fields: [Field]) -> Pair<Int> {
+  both(side => lay_out(fields, side).slots.last()?.end else 0)
+}
+
+pub fn ends_after(field: Field, ends: Pair<Int>) -> Pair<Int> {
   both(side => round_up(ends.at(side), field.alignment(side)) + field.bytes(side))
 }

@@ -5,6 +5,7 @@ import ./pair { Side }
 import ./polish { polish }
 import ./record { Record }
 import ./search { smallest_order }
+import ./shortest_patch { shortest_patch }
 
 // `is_smallest` says that no order saves more bytes in all, without growing on one machine.
 pub data Suggestion { fields: List<Field>, is_smallest: Bool }
@@ -63,7 +64,24 @@ fn strictest_first(record: Record, side: Side) -> List<Field> {
     + record.fields[record.fixed..].sorted_by(field => -field.alignment(side))
 }
 
+// With up to this many free fields, there's time to make the exact choice.
+const few_fields = 8
+
 fn propose(record: Record) -> Suggestion {
+  if record.fields.size - record.fixed <= few_fields {
+    Suggestion { fields: best_of_few(record), is_smallest: true }
+  } else {
+    propose_for_many(record)
+  }
+}
+
+fn best_of_few(record: Record) -> List<Field> {
+  found = smallest_order(record.fields, record.fixed, max_steps: Int.max_value())
+  if found.fields == record.fields { return polish(record, record.fields).fields }
+  shortest_patch(record, both_sizes(found.fields))
+}
+
+fn propose_for_many(record: Record) -> Suggestion {
   found = smallest_order(record.fields, record.fixed)
   var best = polish(record, record.fields)
 

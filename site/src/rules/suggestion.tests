@@ -49,11 +49,14 @@ test "the check never has to turn a proposal down" (sketches: List<Sketch>, fixe
 
   // Polishing gives up none of the bytes that the search saved.
   found = smallest_order(fields, record.fixed)
+  is_few = fields.size - record.fixed <= 8
   expect Side.all.sum(side => lay_out(proposal.fields, side).size)
     <= Side.all.sum(side => lay_out(found.fields, side).size)
 
   // The user gets that order, and is told that none is tighter only if the search said so.
-  expect suggest(record) == Suggestion { fields: proposal.fields, is_smallest: found.is_smallest }
+  // With few fields, it always runs to the end.
+  expect suggest(record)
+    == Suggestion { fields: proposal.fields, is_smallest: is_few or found.is_smallest }
 }
 
 test "a proposal that's wrong or loose is replaced, and is no longer called the smallest" {
@@ -76,6 +79,10 @@ test "neither the present order nor one more move is as small with fewer straddl
   least = expected_straddles(order, machines)
   for rival in List.filled_by(25, n => with_move(order, n / 5, n % 5)) + [record.fields] {
     if both_sizes(rival) > both_sizes(order) or not is_never_larger(rival, record) { continue }
+
+    // For a tighter record, a short patch comes first.
+    is_longer = moved_ids(fields, rival).size > moved_ids(fields, order).size
+    if is_longer and both_sizes(order) < both_sizes(fields) { continue }
 
     // The rules count whole straddles in a million records, on each machine.
     expect least < expected_straddles(rival, machines) + 0.000002

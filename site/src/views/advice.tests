@@ -1,5 +1,5 @@
 import json
-import test_tabs { css, open_tab }
+import test_tabs { BrowserTab, css, open_tab }
 import ../rules/helpers { Sketch, fields_of, made_worse, plain, usual }
 import ../rules/samples { Kind, Sample }
 import ../rules/suggestion { suggest }
@@ -137,4 +137,35 @@ test "an offer that frees no memory says why" {
   tab = open_tab("/")
   tab.store(:unsent, "record", json.encode(Record { ..Sample.blank.record(), fields, copies }))
   expect tab.texts(css(".gains p")) == ["Heron {heron}", "Wren {wren}"]
+}
+
+fn open_with(fields: [Field], fixed: Size = 0) -> BrowserTab {
+  tab = open_tab("/")
+  tab.store(:unsent, "record", json.encode(Record { ..Sample.blank.record(), fields, fixed }))
+  tab
+}
+
+test "one move is offered, though two would straddle less" {
+  tab = open_with([
+    usual("a", :u64, is_busy: true),
+    usual("b", :u8),
+    usual("c", :u64, is_busy: true),
+    usual("d", :u16),
+  ])
+  expect tab.is_visible("Move 1 field for a tighter record")
+  expect tab.texts(css(".order li")).join("") is "abdc" | "adbc"
+  gains = tab.texts(css(".gains p"))
+  expect gains[0].starts_with("Heron 32 → 24 bytes") and gains[1].starts_with("Wren 24 → 20 bytes")
+  expect gains[1].contains("Straddles per page: 42 → 51. Straddling more often: a (")
+}
+
+test "where no order is smaller, the offer is for fewer straddles" {
+  tab = open_with([
+    usual("a", :u32, count: 7),
+    usual("b", :u32, count: 2, is_busy: true),
+    usual("c", :u32, count: 7),
+  ])
+  expect tab.is_visible("Move 1 field for fewer straddles")
+  expect tab.texts(css(".gains p"))
+    == ["Heron stays at 64 bytes.", "Wren stays at 64 bytes. Straddles per page: 64 → 0."]
 }

@@ -1,0 +1,80 @@
+import random
+import ./helpers { Sketch, expected_straddles, fields_of, usual }
+import ./machine { Machine }
+import ./moves { moved_ids }
+import ./pair { Side }
+import ./samples { Kind, Sample }
+import ./suggestion { suggest }
+
+fn sizes(fields: [Field]) -> (Int, Int) {
+  (lay_out(fields, :left).size, lay_out(fields, :right).size)
+}
+
+// Visits every order of the fields from `from` on.
+fn for_each_order(edit fields: List<Field>, from: Int, visit: fn([Field])) {
+  if from == fields.size { visit(fields) }
+  for next in from..fields.size {
+    fields.swap(from, next)
+    for_each_order(edit fields, from + 1, visit)
+    fields.swap(from, next)
+  }
+}
+
+// No allowed order is smaller than the suggestion. If that's tighter than the record, none that's
+// as small takes fewer moves, or as few with fewer straddles.
+fn expect_the_best(record: Record) {
+  suggestion = suggest(record)
+  (had, has) = (sizes(record.fields), sizes(suggestion.fields))
+  moves = moved_ids(record.fields, suggestion.fields).size
+  straddles = expected_straddles(suggestion.fields, record.machines)
+  expect suggestion.is_smallest
+
+  var fields: List<Field> = record.fields
+  for_each_order(edit fields, record.fixed, rival => {
+    (left, right) = sizes(rival)
+    if left > had.0 or right > had.1 or left + right > has.0 + has.1 { return }
+    expect left + right == has.0 + has.1
+    if has == had { return }
+    rival_moves = moved_ids(record.fields, rival).size
+    expect rival_moves >= moves
+
+    // The rules count whole straddles in a million records, on each machine.
+    expect rival_moves > moves or straddles < expected_straddles(rival, record.machines) + 0.000002
+  })
+}
+
+test "of the smallest orders, it takes the fewest moves, and then the fewest straddles" (
+  sketches: [Sketch; 6],
+  machines: Pair<Machine>,
+) {
+  set_time_limit(120s)
+  for fixed in 0..=6 {
+    expect_the_best(Record {
+      ..Sample.blank.record(),
+      fields: fields_of(sketches),
+      fixed,
+      machines,
+    })
+  }
+}
+
+test "that's still so with eight free fields, usual or odd, after any number of pinned ones" {
+  set_time_limit(120s)
+  seed = each(0..24)
+  var rng = random.new(seed)
+  fixed = if seed < 2 { 56 } else { seed % 3 }
+  fields = if seed % 2 == 0 {
+    List.filled_by(fixed + 8, id => Field {
+      ..usual("f{id}", Kind.all[rng.below(5)], count: rng.between(1, 3), is_busy: rng.chance(0.5)),
+      id,
+    })
+  } else {
+    fields_of(List.filled_by(fixed + 8, _ => Sketch {
+      shapes: both(_ => (rng.between(1, 12), rng.below(5))),
+      count: 1,
+      is_busy: rng.chance(0.5),
+    }))
+  }
+
+  expect_the_best(Record { ..Sample.blank.record(), fields, fixed })
+}
