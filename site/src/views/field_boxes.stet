@@ -27,7 +27,14 @@ pub view Headings() {
 // `subject` is what the labels call the field, and `on.revise` comes after each change to it.
 // `on.refuse` says whether a box is refusing what's typed in it.
 pub view FieldBoxes(edit field: Field, subject: Str, on.revise, on.refuse: Bool) {
-  <div class="boxes" role="presentation" on.input={on.revise()} on.change={on.revise()} on.keydown.up={on.revise()} on.keydown.down={on.revise()}>
+  <div
+    class="boxes"
+    role="presentation"
+    on.input={on.revise()}
+    on.change={on.revise()}
+    on.keydown.up={on.revise()}
+    on.keydown.down={on.revise()}
+  >
     <input
       class="name tinted"
       style.--hue={hue_of(@field)}
@@ -45,8 +52,18 @@ pub view FieldBoxes(edit field: Field, subject: Str, on.revise, on.refuse: Bool)
       on.enter={@field.count = value}
       on.refuse={on.refuse(value)}
     />
-    <ShapeBoxes shape={edit @field.shapes.left} subject={subject} side={:left} on.refuse={on.refuse(value)}/>
-    <ShapeBoxes shape={edit @field.shapes.right} subject={subject} side={:right} on.refuse={on.refuse(value)}/>
+    <ShapeBoxes
+      shape={edit @field.shapes.left}
+      subject={subject}
+      side={:left}
+      on.refuse={on.refuse(value)}
+    />
+    <ShapeBoxes
+      shape={edit @field.shapes.right}
+      subject={subject}
+      side={:right}
+      on.refuse={on.refuse(value)}
+    />
     <button
       type="button"
       class="ghost icon toggle busy"
