@@ -1,5 +1,5 @@
-// Many orders are equally small. This looks among them for one that's kinder to the cache, and then
-// for one that makes a shorter patch. It moves a field at a time, so it may miss the best.
+// Many orders are equally small. This looks among them for one that makes a shorter patch, or is
+// kinder to the cache. It moves a field at a time, so it may miss the best.
 import ./cache { straddlers }
 import ./field { Field }
 import ./layout { lay_out, record_alignment, round_up }
@@ -12,35 +12,47 @@ import ./straddle_rates { straddles_per_million }
 // page.
 const max_work = 60_000
 
-// Less is better, and the fields are in order of importance.
-pub data Cost { bytes: Int, straddles: Int, moves: Int }
+// What matters most after bytes.
+pub type Aim = short_patch | few_straddles
+
+// Less is better, and the fields are in order of importance. `first` is what the aim counts, be it
+// moves or straddles, and `second` is the other.
+pub data Cost { bytes: Int, first: Int = 0, second: Int = 0 }
 Cost is Ordered
 
-pub data Candidate { fields: List<Field>, cost: Cost }
+// `limits` are the sizes in the record's own order.
+pub type Candidate {
+  pub readonly fields: List<Field>,
+  pub readonly cost: Cost,
+  aim: Aim,
+  limits: Pair<Int>,
+}
 
 // `start` has to be no larger than the record's own order on either machine.
-pub fn polish(record: Record, start: [Field]) -> Candidate {
+pub fn polish(record: Record, start: [Field], aim: Aim) -> Candidate {
   limits = both(side => lay_out(record.fields, side).size)
-  var best = Candidate { fields: start, cost: cost_of(record, start) }, work = 0
+  var best = Candidate { fields: start, cost: Cost { bytes: Int.max_value() }, aim, limits }
+  best.consider(start, record)
+  var work = 0
   loop {
     base = copy best
-    for from in straddlers_first(base.fields, record) {
+    for from in worth_moving(base.fields, record, aim) {
       sizes = both(side => sizes_after_moving(from, base.fields, side))
       for to in record.fixed..start.size {
         work += start.size
-        if work > max_work { return tightened(best, record, limits) }
+        if work > max_work { return tightened(best, record) }
         if sizes.left[to] + sizes.right[to] <= best.cost.bytes {
-          best.consider(with_move(base.fields, from, to), record, limits)
+          best.consider(with_move(base.fields, from, to), record)
         }
       }
     }
 
-    if best.cost == base.cost { return best }
+    if best.cost == base.cost { return tightened(best, record) }
   }
 }
 
-// Once the work has run out, this makes just the moves that save bytes, until none is left.
-fn tightened(take best: Candidate, record: Record, limits: Pair<Int>) -> Candidate {
+// This makes just the moves that save bytes, of any free field, until none is left.
+fn tightened(take best: Candidate, record: Record) -> Candidate {
   loop {
     bytes = best.cost.bytes
     for from in record.fixed..record.fields.size {
@@ -48,7 +60,7 @@ fn tightened(take best: Candidate, record: Record, limits: Pair<Int>) -> Candida
       sizes = both(side => sizes_after_moving(from, base, side))
       for to in record.fixed..base.size {
         if sizes.left[to] + sizes.right[to] < best.cost.bytes {
-          best.consider(with_move(base, from, to), record, limits)
+          best.consider(with_move(base, from, to), record)
         }
       }
     }
@@ -80,25 +92,35 @@ fn sizes_after_moving(from: Size, fields: [Field], side: Side) -> List<Int> {
   sizes
 }
 
-// The free fields' positions. A long record runs out of work before it has tried moving them all.
-fn straddlers_first(fields: [Field], record: Record) -> List<Int> {
+// The positions of the fields to try moving.
+fn worth_moving(fields: [Field], record: Record, aim: Aim) -> List<Int> {
+  positions = List.filled_by(fields.size - record.fixed, i => record.fixed + i)
+  if aim == :short_patch {
+    // Moving any other field would lengthen the patch.
+    moved = moved_ids(record.fields, fields)
+    return positions.filter(position => moved.has(fields[position].id))
+  }
+
+  // A long record runs out of work before it has tried them all, so the straddlers come first.
   found =
     Side.all.flat_map(side => straddlers(fields, lay_out(fields, side), record.machines.at(side)))
-  positions = List.filled_by(fields.size - record.fixed, i => record.fixed + i)
   positions.sorted_by(position => not found.any(straddler => straddler.index == position))
 }
 
-fn Candidate.consider(edit self, take fields: List<Field>, record: Record, limits: Pair<Int>) {
+// Takes this order instead, if it's better and no machine grows.
+pub fn Candidate.consider(edit self, take fields: List<Field>, record: Record) {
   sizes = both(side => lay_out(fields, side).size)
-  if sizes.left > limits.left or sizes.right > limits.right { return }
-  cost = cost_of(record, fields)
-  if cost < @cost { self = Candidate { fields, cost } }
+  if sizes.left > @limits.left or sizes.right > @limits.right { return }
+  (bytes, first) = (sizes.left + sizes.right, @aim.count(fields, record))
+  if (bytes, first) > (@cost.bytes, @cost.first) { return }
+  other: Aim = if @aim == :short_patch { :few_straddles } else { :short_patch }
+  cost = Cost { bytes, first, second: other.count(fields, record) }
+  if cost < @cost { (@fields, @cost) = (fields, cost) }
 }
 
-fn cost_of(record: Record, fields: [Field]) -> Cost {
-  Cost {
-    bytes: Side.all.sum(side => lay_out(fields, side).size),
-    straddles: straddles_per_million(fields, record.machines),
-    moves: moved_ids(record.fields, fields).size,
+fn Aim.count(self, fields: [Field], record: Record) -> Int {
+  match self {
+    :short_patch => moved_ids(record.fields, fields).size
+    :few_straddles => straddles_per_million(fields, record.machines)
   }
 }

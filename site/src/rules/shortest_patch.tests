@@ -1,5 +1,6 @@
 import random
 import ./helpers { Sketch, expected_straddles, fields_of, usual }
+import ./layout { lay_out }
 import ./machine { Machine }
 import ./moves { moved_ids }
 import ./pair { Side }

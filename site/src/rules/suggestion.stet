@@ -1,4 +1,5 @@
 // Suggests a tighter order. The searches only propose one, and a small proved check decides.
+import ./budget { Budget }
 import ./field { Field }
 import ./layout { lay_out }
 import ./pair { Side }
@@ -6,6 +7,7 @@ import ./polish { polish }
 import ./record { Record }
 import ./search { smallest_order }
 import ./shortest_patch { shortest_patch }
+import ./sweep { short_patch }
 
 // `is_smallest` says that no order saves more bytes in all, without growing on one machine.
 pub data Suggestion { fields: List<Field>, is_smallest: Bool }
@@ -64,34 +66,50 @@ fn strictest_first(record: Record, side: Side) -> List<Field> {
     + record.fields[record.fixed..].sorted_by(field => -field.alignment(side))
 }
 
-// With up to this many free fields, there's time to make the exact choice.
-const few_fields = 8
+// With up to eight free fields, the searches run to their end, so the choice is exact. With up to
+// sixteen, it's worth trying for that.
+const exact_fields = 8
+const few_fields = 16
 
 fn propose(record: Record) -> Suggestion {
-  if record.fields.size - record.fixed <= few_fields {
-    Suggestion { fields: best_of_few(record), is_smallest: true }
+  is_exact = record.fields.size - record.fixed <= exact_fields
+  found = if is_exact {
+    smallest_order(record.fields, record.fixed, max_steps: Int.max_value())
   } else {
-    propose_for_many(record)
+    smallest_order(record.fields, record.fixed)
   }
+
+  // Where the search was cut short, the polish may save more bytes, and those come first.
+  needs_polish = not found.is_smallest or found.fields == record.fields
+  var order = if needs_polish { polished(record, found.fields) } else { found.fields }
+  if both_sizes(order) < both_sizes(record.fields) { order = shortened(record, order) }
+  Suggestion { fields: order, is_smallest: found.is_smallest }
 }
 
-fn best_of_few(record: Record) -> List<Field> {
-  found = smallest_order(record.fields, record.fixed, max_steps: Int.max_value())
-  if found.fields == record.fields { return polish(record, record.fields).fields }
-  shortest_patch(record, both_sizes(found.fields))
+// An order that's at least as small as `tight`, in as few moves as can be found.
+fn shortened(record: Record, tight: [Field]) -> List<Field> {
+  budget = Budget(record, both_sizes(tight))
+  free = record.fields.size - record.fixed
+  max_steps = if free <= exact_fields { Int.max_value() } else { 10_000 }
+  if free <= few_fields and shortest_patch(record, budget, max_steps) is some(exact) {
+    return exact
+  }
+
+  // The sweep is made for small holes. Around a lock, it can miss a move that's plain to see.
+  var best = polish(record, record.fields, :short_patch)
+  best.consider(tight, record)
+  if short_patch(record, budget) is some(swept) { best.consider(swept, record) }
+  polish(record, best.fields, :short_patch).fields
 }
 
-fn propose_for_many(record: Record) -> Suggestion {
-  found = smallest_order(record.fields, record.fixed)
-  var best = polish(record, record.fields)
+// The better of the record's own order and the search's, once each is polished for fewer straddles.
+fn polished(record: Record, found: [Field]) -> List<Field> {
+  own = polish(record, record.fields, :few_straddles)
+  if found == record.fields { return own.fields }
 
   // A few moves from the present order often do as well as the search's thorough shuffle.
-  if found.fields != record.fields {
-    shuffled = polish(record, found.fields)
-    if shuffled.cost < best.cost { best = shuffled }
-  }
-
-  Suggestion { fields: best.fields, is_smallest: found.is_smallest }
+  shuffled = polish(record, found, :few_straddles)
+  if shuffled.cost < own.cost { shuffled.fields } else { own.fields }
 }
 
 fn keeps_the_rules(order: [Field], record: Record) -> Bool {

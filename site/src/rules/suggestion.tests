@@ -237,10 +237,24 @@ test "however long the record, no one move makes its suggestion tighter" (
   expect saved_by_one_move(Record { ..record, fields: suggest(record).fields }) == 0
 }
 
-test "with twenty fields, the polish has time to finish, so a suggestion brings no other" {
+test "with twenty fields, the polish has time to finish, so an offer for straddles brings no other" {
   set_time_limit(120s)
   for seed in 0..30 {
-    order = suggest(record_of(usual_fields(seed, 20))).fields
+    tight = suggest(record_of(usual_fields(seed, 20))).fields
+    order = suggest(record_of(tight)).fields
+    expect both_sizes(order) == both_sizes(tight)
     expect suggest(record_of(order)).fields == order
+  }
+}
+
+test "where the search is cut short, a short patch gives up none of the bytes that the polish saves" {
+  set_time_limit(120s)
+  length = each(12, 24, 64)
+  for seed in 0..8 {
+    record = record_of(locked_fields(seed, 64)[..length], fixed: seed % 4)
+    found = smallest_order(record.fields, record.fixed)
+    proposal = propose(record)
+    expect keeps_the_rules(proposal.fields, record)
+    expect both_sizes(proposal.fields) <= both_sizes(polished(record, found.fields))
   }
 }

@@ -169,3 +169,17 @@ test "where no order is smaller, the offer is for fewer straddles" {
   expect tab.texts(css(".gains p"))
     == ["Heron stays at 64 bytes.", "Wren stays at 64 bytes. Straddles per page: 64 → 0."]
 }
+
+test "sixty fields are tightened in eight moves" {
+  set_time_limit(120s)
+  kinds: [Kind] = [
+    :pointer, :u32, :u32, :u64, :pointer, :u8, :pointer, :u32, :u32, :pointer, :u16, :pointer,
+  ]
+  fields =
+    List.filled_by(60, id => Field { ..usual("f{id}", kinds[id % 12], is_busy: id % 12 == 3), id })
+
+  tab = open_with(fields, fixed: 2)
+  expect tab.is_visible("Move 8 fields for a tighter record") and sizes(tab) == ["400", "260"]
+  tab.click("Use this order")
+  expect sizes(tab) == ["336", "236"] and order(tab).starts_with("f0 f1 ")
+}
