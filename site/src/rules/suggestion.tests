@@ -258,3 +258,20 @@ test "where the search is cut short, a short patch gives up none of the bytes th
     expect both_sizes(proposal.fields) <= both_sizes(polished(record, found.fields))
   }
 }
+
+test "beside a lock, where one move is enough, at most two are offered" {
+  set_time_limit(120s)
+  var tried = 0
+  for seed in 0..120 {
+    var fields = usual_fields(seed, 24)
+    fields[7] = Field { ..fields[7], shapes: lock, count: 1 }
+    record = record_of(fields, fixed: seed % 3)
+    order = suggest(record).fields
+    saved = both_sizes(fields) - both_sizes(order)
+    if saved == 0 or saved_by_one_move(record) < saved { continue }
+    expect moved_ids(fields, order).size <= 2
+    tried += 1
+  }
+
+  expect tried >= 10
+}
