@@ -1,10 +1,12 @@
 import random
+import ./field { Shape }
 import ./helpers { Sketch, expected_straddles, fields_of, usual }
 import ./layout { lay_out }
 import ./machine { Machine }
 import ./moves { moved_ids }
 import ./pair { Side }
 import ./samples { Kind, Sample }
+import ./search { smallest_order }
 import ./suggestion { suggest }
 
 fn sizes(fields: [Field]) -> (Int, Int) {
@@ -78,4 +80,41 @@ test "that's still so with eight free fields, usual or odd, after any number of 
   }
 
   expect_the_best(Record { ..Sample.blank.record(), fields, fixed })
+}
+
+// Small fields, with alignments of up to 2 to the `most_power`.
+fn odd_record(seed: Int, length: Int, most_power: Int) -> Record {
+  var rng = random.new(seed)
+  fields = List.filled_by(length, id => Field {
+    id,
+    name: "f{id}",
+    shapes: both(_ => Shape {
+      size: rng.between(1, 12),
+      alignment: 1 << rng.between(0, most_power),
+    }),
+  })
+
+  Record { ..Sample.blank.record(), fields }
+}
+
+test "eight fields get the exact choice even where a long record's steps would run out" {
+  set_time_limit(120s)
+  records = List.filled_by(40, seed => odd_record(seed, 8, 12))
+  hard = records.filter(record => not smallest_order(record.fields, 0).is_smallest)
+  expect not hard.is_empty()
+  for record in hard { expect_the_best(record) }
+}
+
+test "a patch isn't shortened by moving bytes from one machine to the other" {
+  set_time_limit(120s)
+  for seed in 0..2000 {
+    record = odd_record(seed, 5, 3)
+    mirrored = record.fields.map(field => Field {
+      ..field,
+      shapes: Pair { left: field.shapes.right, right: field.shapes.left },
+    })
+
+    expect_the_best(record)
+    expect_the_best(Record { ..record, fields: mirrored })
+  }
 }

@@ -95,7 +95,8 @@ fn shortened(record: Record, tight: [Field]) -> List<Field> {
     return exact
   }
 
-  // The sweep is made for small holes. Around a lock, it can miss a move that's plain to see.
+  // The sweep is made for small holes, and can fail around a lock. So it has two rivals: `tight`,
+  // and the record's own order after each single move that saves bytes.
   var best = polish(record, record.fields, :short_patch)
   best.consider(tight, record)
   if short_patch(record, budget) is some(swept) { best.consider(swept, record) }
