@@ -63,8 +63,15 @@ These are **only tested**:
   pins, get as small as their bytes allow. Over fixed samples, records with a few line-aligned locks
   lose at least three quarters of their padding, and those with odd shapes lose a third. With locks,
   no single move makes the suggestion tighter.
-- Choosing among equally small orders or places, by straddles and moves. The fields that are marked
-  to move are compared with every other choice, on eight fields.
+- With up to eight free fields, when a tighter order is offered, no allowed order that's as small
+  takes fewer moves, or as few with fewer straddles. That's compared with trying every order.
+- With more, the patch comes close on integers, pointers and arrays of them. A slow model finds the
+  fewest moves for drawn records, with pins and without. Of 320 with 9 to 40 fields, **at least 98%
+  get the fewest moves, and the rest one more.** Of 96 with 41 to 64 fields, **none takes more than
+  one extra move.** Nothing like that holds for a long record with line-aligned locks or odd shapes,
+  whose patch can still move most of its fields.
+- Choosing among equally small places for a new field, and among orders for fewer straddles. The
+  fields that are marked to move are compared with every other choice, on eight fields.
 - Which busy fields a new field or order would make straddle more often.
 - What's typed in a number's box is either taken as written or refused in words. Each kind of box is
   tried in Chromium, with its limits and with drawn keys.
@@ -75,7 +82,7 @@ These are **only tested**:
 
 - **A short patch comes before straddles.** Bytes come first. Among equally small orders, the page
   takes the one with the fewest moves, and only then the one with the fewest straddles. With up to
-  eight free fields that choice is exact, and with more it may miss the fewest moves. Where no
+  eight free fields that choice is exact, and with more it may miss the fewest of either. Where no
   smaller order is found, it looks for fewer straddles, and then for fewer moves. Either way, it
   names the fields that would straddle more often.
 - **An order that frees no memory is still offered,** since it makes room for the next field. After
@@ -89,7 +96,7 @@ These are **only tested**:
 
 - An alignment is a power of two, up to 4,096. A record is aligned as its strictest field is, and is
   padded to a multiple of that.
-- There are no bit fields or unions.
+- There are no bit fields, unions or arrays of no length.
 - Records lie end to end from the start of a page, and none is split between pages. One that's
   larger than a page takes whole pages of its own.
 - "Tighter" goes by the sum of the two sizes. A short patch can leave straddles that more moves would
@@ -112,8 +119,9 @@ These are **only tested**:
 
 ## The code
 
-site/src/rules has the rules, with no vars or views. Start at layout.stet and suggestion.stet.
-site/src/workspace.stet has the state, and site/src/views draws it.
+site/src/rules has the rules, with no vars or views. Start at layout.stet and suggestion.stet. A
+suggestion's size comes from search.stet, and its patch from shortest_patch.stet or, for a long
+record, sweep.stet. site/src/workspace.stet has the state, and site/src/views draws it.
 
 The page uses Stet's look, icons, sortable, data_table, code_view, undo, dialog, menus, tabs, toasts,
 tooltips, floating and shortcuts. These parts were left:
