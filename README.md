@@ -68,8 +68,9 @@ These are **only tested**:
 - With more, the patch comes close on integers, pointers and arrays of them. A slow model finds the
   fewest moves for drawn records, with pins and without. Of 320 with 9 to 40 fields, **at least 98%
   get the fewest moves, and the rest one more.** Of 96 with 41 to 64 fields, **none takes more than
-  one extra move.** Nothing like that holds for a long record with line-aligned locks or odd shapes,
-  whose patch can still move most of its fields.
+  one extra move.** Two extra have been seen, rarely, where a few fields repeat. Nothing like that
+  holds for a long record with line-aligned locks or odd shapes, whose patch can still move most of
+  its fields.
 - Choosing among equally small places for a new field, and among orders for fewer straddles. The
   fields that are marked to move are compared with every other choice, on eight fields.
 - Which busy fields a new field or order would make straddle more often.

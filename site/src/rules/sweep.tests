@@ -188,3 +188,14 @@ test "no field of a long record's patch could go elsewhere, for as few moves and
     }
   }
 }
+
+test "where bytes and pointers take turns, the patch is long, but none is shorter" {
+  fields = List.filled_by(64, id => {
+    Field { ..usual("f{id}", if id % 2 == 0 { :u8 } else { :pointer }), id }
+  })
+
+  // Four of the 32 bytes can stay, each with seven others beside it.
+  record = Record { ..Sample.blank.record(), fields }
+  expect moved_ids(fields, suggest(record).fields).size <= 28
+  expect extra_moves(record, 1) == 0
+}
