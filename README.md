@@ -19,9 +19,57 @@ web page with no server, written in Stet, whose pages are experimental.
 - **The tiles** under a map are the records in one page. A field that's safe in the first record can
   straddle in the third, so click a tile, or use the slider, to map that one.
 - Click a machine's line and page sizes to change them, or to rename the machine.
+- **Paste a struct** reads a record from C, and the **Declaration** tab gives it back, in the order
+  that's shown.
 
 The record is kept in your browser. There's Undo, a link to share, and text for a commit message.
-The page asks before a sample or a link replaces your work, since Undo doesn't outlast a reload.
+The page asks before a sample, a link or a paste replaces your work, since Undo doesn't outlast a
+reload. Pasted text and answers are part of the record, so they're saved and shared with it.
+
+## Pasting a struct
+
+A paste is one `struct name { … };`, with any comments around it. It replaces the record's name and
+fields as one Undo step. Machines and copies stay, fields keep their flames by name, and pins stay as
+far as the leading names are unchanged.
+
+| What's read | As |
+|-|-|
+| `char`, `bool`, `_Bool` | u8 |
+| `short` | u16 |
+| `int`, any enum, `atomic_t` | u32 |
+| `long long` | u64 |
+| `long`, `size_t`, and any pointer, even to a function or an array | pointer |
+| `u32`, `s32`, `__u32`, `__s32`, `__le32`, `__be32`, `uint32_t`, `int32_t` | u32, and likewise for 8, 16 and 64 |
+| `signed`, `unsigned`, `const`, `volatile`, `__rcu`, `__user`, `__iomem` | no change of size |
+| `u8 a, *b, c[2][3];` | three fields, the last with count 6 |
+| `16`, `0x10`, `020`, `0b10000`, `16UL` | a plain number, as in C |
+| `__aligned(N)` or `____cacheline_aligned` after a field | its alignment, raised to N or to each machine's present line size |
+| A union or a struct with its body | one field, sized by C's rules. A nameless one takes its first member's name |
+
+**It asks** once for each other type's size and alignment on both machines, and for each array length
+that isn't a plain number, before it replaces anything. Your answers come filled in the next time.
+
+**It refuses** these, and says which line is the first such, and why. The record stays as it was, and
+your text stays in the box.
+
+- Bit fields, arrays of no length (`[]` or `[0]`), packing, and `#` lines.
+- A repeated name. A nameless union's or struct's members count as the record's own, as in C.
+- More than 64 fields, a count or an inner body's size over 9,999, and an alignment that isn't a plain
+  power of two up to 4,096.
+- Anything else that isn't understood, such as a macro, another attribute, a function, a typedef, a
+  second struct, an empty body, an alignment on the record itself, or a comment that a backslash
+  carries on.
+
+## The Declaration
+
+- A pasted field keeps its text exactly. The comments and blank lines above it, and the comment that
+  ends its line, move with it. Fields that shared a line get a line each, and the first takes the
+  comments.
+- Renaming a pasted field, or changing its count, changes only that part of its text.
+- A field that was entered by hand, or whose text no longer gives its sizes and alignments, is written
+  afresh after a tab, and keeps its comments. If no button fits, its type is its name plus `_type`,
+  and a comment gives its numbers.
+- If a name is repeated or isn't legal in C, the tab says which to rename, and gives no text.
 
 ## The rules
 
@@ -97,7 +145,7 @@ These are **only tested**:
 
 - An alignment is a power of two, up to 4,096. A record is aligned as its strictest field is, and is
   padded to a multiple of that.
-- There are no bit fields, unions or arrays of no length.
+- There are no bit fields or arrays of no length, and a pasted union is one field.
 - Records lie end to end from the start of a page, and none is split between pages. One that's
   larger than a page takes whole pages of its own.
 - "Tighter" goes by the sum of the two sizes. A short patch can leave straddles that more moves would
