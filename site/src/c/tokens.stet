@@ -3,7 +3,7 @@
 // A `mark` is any other single character. A fault is as far as the text can be cut.
 pub type Sort = word | number | quoted | mark | end | fault(why: Text)
 
-pub data Token { space: Str, text: Str, sort: Sort, line: Int }
+pub data Token { space: Text, text: Text, sort: Sort, line: Int }
 
 const blanks = ascii_set(" \t\r\n\u{b}\u{c}")
 pub const word_bytes = ascii_set_where(c => c is 'a'..='z' | 'A'..='Z' | '0'..='9' | '_')
