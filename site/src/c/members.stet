@@ -1,10 +1,11 @@
 // Reads a struct's members, and sizes each as it goes, so that the first line that's wrong in any
 // way is the one that's refused.
 import ../rules/answers { Answers }
-import ../rules/field { Count, Shape }
-import ../rules/pair { Pair }
-import ../rules/record { max_fields }
+import ../rules/field { Alignment, Count, Shape }
+import ../rules/machine { Machine }
+import ../rules/pair { Pair, Side, both }
 import ../rules/samples { Kind }
+import ./body { Body, Member }
 import ./cursor { Cursor, Refusal }
 import ./tokens { Token }
 import ./words {
@@ -14,22 +15,31 @@ import ./words {
 
 pub type Question = shapes_of(type_name: Text) | length_of(text: Text)
 
-pub data Member { name: Text, shapes: Pair<Shape>, count: Count }
-
 // Whatever has no answer counts as 1, so a limit that's passed would be passed with any answer.
 // `questions` has all that the text depends on, answered or not.
 pub data Struct { name: Text, members: List<Member>, questions: List<Question> }
 
-type Reader { cursor: Cursor, answers: read Answers, questions: Set<Question> = Set() }
+// The type that a statement starts with.
+type Base = named(Meaning) | inner(Pair<Shape>)
 
-pub fn read_struct(tokens: [Token], answers: Answers) -> Struct {
-  var reader = Reader { cursor: Cursor(tokens), answers }
+type Reader {
+  cursor: Cursor,
+  answers: read Answers,
+  machines: read Pair<Machine>,
+  questions: Set<Question> = Set(),
+}
+
+pub fn read_struct(tokens: [Token], answers: Answers, machines: Pair<Machine>) -> Struct {
+  var reader = Reader { cursor: Cursor(tokens), answers, machines }
   if not reader.cursor.eat("struct") { fail reader.cursor.unexpected("“struct name \{”") }
   name = reader.name("the struct's name")
-  members = reader.body()
+  record = reader.fill(Body(:record, Set())) catch TooDeep(_) {
+    fail reader.cursor.refusal("This is nested too deeply to read.")
+  }
+
   reader.cursor.need_semicolon()
   if reader.cursor.next().sort is not :end { fail reader.cursor.unexpected("nothing more") }
-  Struct { name, members, questions: reader.questions.keys() }
+  Struct { name, members: record.members, questions: reader.questions.keys() }
 }
 
 fn Reader.name(edit self, wanted: Str) -> Text {
@@ -39,50 +49,102 @@ fn Reader.name(edit self, wanted: Str) -> Text {
   name
 }
 
-fn Reader.body(edit self) -> List<Member> {
-  var members = List<Member>()
+// Reads a pair of braces, and the members between them.
+fn Reader.fill(edit self, take body: Body) -> Body {
+  max_depth 64  // C promises 63 bodies inside the outermost.
+
   @cursor.need("\{")
   if @cursor.sees("}") {
     fail @cursor.refusal("There are no fields between the braces.")
   }
 
-  while not @cursor.eat("}") { @statement(edit members) }
-  members
+  while not @cursor.eat("}") {
+    @statement(edit body)
+    @cursor.need_semicolon()
+  }
+
+  body
 }
 
 // Reads up to a semicolon, as in `u8 a, *b;`.
-fn Reader.statement(edit self, edit members: List<Member>) {
-  base = @base()
+fn Reader.statement(edit self, edit body: Body) {
+  while @cursor.eat_any(qualifiers) {}
+  if @sees_nameless() { return @nameless(edit body) }
+  base = @base(body)
+  while @cursor.eat_any(qualifiers) {}
   loop {
-    if members.size == max_fields {
-      fail @cursor.refusal("A record has at most {max_fields} fields, and this is one more.")
-    }
-
-    members.push(@declarator(base, members))
-    if not @cursor.eat(",") { break }
+    line = @cursor.next().line
+    body.need_room(line)
+    body.add(@declarator(base, body), line)
+    if not @cursor.eat(",") { return }
   }
-
-  @cursor.need_semicolon()
 }
 
-// The type that a statement starts with.
-fn Reader.base(edit self) -> Meaning {
-  while @cursor.eat_any(qualifiers) {}
-  first = @cursor.next()
-  base = if @cursor.eat("enum") {
-    if not @cursor.sees("\{") { _ = @name("the enum's name") }
-    if @cursor.sees("\{") { @cursor.skip_group() }
-    Meaning.usual(:u32)
-  } else if @cursor.eat_any(["struct", "union"]) {
-    Meaning.unknown("{first.text} {@name("the {first.text}'s name")}")
-  } else if type_words.has(first.text) {
-    @run_of_words()
-  } else {
-    meaning_of_typedef(@name("a field or a }"))
+// Whether a union or a struct starts here that has no name before its body or after it.
+fn Reader.sees_nameless(self) -> Bool {
+  rest = @cursor.tokens[@cursor.at..]
+  if rest[0].text is not "struct" | "union" or rest[1].text != "\{" { return false }
+  var depth = 0
+  for token in rest[1..] {
+    if token.text == "\{" { depth += 1 } else if token.text == "}" { depth -= 1 }
+    if depth == 0 and is_legal_name(token.text) { return false }
+    if depth == 0 and token.text == ";" { return true }
   }
 
-  while @cursor.eat_any(qualifiers) {}
-  base
+  false
+}
+
+fn Reader.nameless(edit self, edit outer: Body) {
+  (is_union, line) = (@cursor.sees("union"), @cursor.next().line)
+  outer.need_room(line)
+  @cursor.step()
+  (members, shapes) = @inner(is_union, outer.taken)
+  inner_names = members.flat_map(member => member.names())
+  outer.add(Member { name: members[0].name, shapes, inner_names }, line)
+}
+
+fn Reader.base(edit self, outer: Body) -> Base {
+  first = copy @cursor.next()
+  if type_words.has(first.text) { return :named(@run_of_words()) }
+  if not @cursor.eat_any(["enum", "struct", "union"]) {
+    return :named(meaning_of_typedef(@name("a field or a }")))
+  }
+
+  tag = if @cursor.sees("\{") { "" } else { @name("the {first.text}'s name") }
+  if first.text == "enum" {
+    if @cursor.sees("\{") { @cursor.skip_group() }
+    return :named(:usual(:u32))
+  }
+
+  if not @cursor.sees("\{") { return :named(:unknown("{first.text} {tag}")) }
+  outer.need_room(first.line)
+  :inner(@inner(first.text == "union", Set()).1)
+}
+
+// An alignment right after the closing brace is the type's own, so it pads the size too.
+fn Reader.inner(edit self, is_union: Bool, taken: Set<Text>) -> (List<Member>, Pair<Shape>) {
+  body = @fill(Body(if is_union { :inner_union } else { :inner_struct }, taken))
+  line = @cursor.next().line
+  (body.members, body.shapes(@least_alignments(), line))
+}
+
+// Reads any number of `__aligned(N)` and `____cacheline_aligned`, and gives the strictest.
+fn Reader.least_alignments(edit self) -> Pair<Alignment> {
+  var least = Pair<Alignment> { left: 1, right: 1 }
+  loop {
+    if @cursor.eat("____cacheline_aligned") {
+      least = both(side => max(least.at(side), Alignment(@machines.at(side).line_size)))
+    } else if @cursor.eat("__aligned") {
+      @cursor.need("(")
+      wrong = @cursor.refusal("An alignment is a plain number: a power of two, up to 4,096.")
+      wanted = Alignment.of(plain_number(@cursor.next().text) else fail wrong) else fail wrong
+      @cursor.step()
+      @cursor.need(")")
+      least = both(side => max(least.at(side), wanted))
+    } else {
+      return least
+    }
+  }
 }
 
 fn Reader.run_of_words(edit self) -> Meaning {
@@ -102,7 +164,7 @@ fn Reader.run_of_words(edit self) -> Meaning {
 
 // Reads one field, as in `*b[2]` or `(*close)(int)`. What's nearest its name says what it is: the
 // lengths after it make an array, and then a star before it makes the items pointers.
-fn Reader.declarator(edit self, base: Meaning, earlier: [Member]) -> Member {
+fn Reader.declarator(edit self, base: Base, body: Body) -> Member {
   var is_pointer = @stars(), open_brackets = 0
   while @cursor.sees("(") {
     macro = @macro_refusal()
@@ -114,15 +176,13 @@ fn Reader.declarator(edit self, base: Meaning, earlier: [Member]) -> Member {
   @refuse_bit_field()
   line = @cursor.next().line
   name = @name("a field's name")
-  if earlier.any(member => member.name == name) {
-    fail Refusal { line, why: "The name “{name}” is repeated." }
-  }
+  if body.taken.has(name) { fail Refusal { line, why: "The name “{name}” is repeated." } }
 
   if @cursor.sees("(") {
     fail @cursor.refusal("“{name}(…)” is a function or a macro, not a field.")
   }
 
-  shapes = if is_pointer { Kind.pointer.shapes() } else { @shapes_of(base, line) }
+  var shapes = if is_pointer { Kind.pointer.shapes() } else { @shapes_of(base, line) }
   var count: Count = 1
   while @cursor.sees("[") { count = @times_length(count) }
 
@@ -134,6 +194,11 @@ fn Reader.declarator(edit self, base: Meaning, earlier: [Member]) -> Member {
   }
 
   @refuse_bit_field()
+  least = @least_alignments()
+  for side in Side.all {
+    shapes.at(side).alignment = max(shapes.at(side).alignment, least.at(side))
+  }
+
   Member { name, shapes, count }
 }
 
@@ -160,11 +225,12 @@ fn Reader.refuse_bit_field(self) {
   if @cursor.sees(":") { fail @cursor.refusal("Bit fields aren't read.") }
 }
 
-fn Reader.shapes_of(edit self, base: Meaning, line: Int) -> Pair<Shape> {
+fn Reader.shapes_of(edit self, base: Base, line: Int) -> Pair<Shape> {
   match base {
-    :usual(kind) => kind.shapes()
-    :void => fail Refusal { line, why: "A field can't be void." }
-    :unknown(name) => {
+    :inner(shapes) => shapes
+    :named(:usual(kind)) => kind.shapes()
+    :named(:void) => fail Refusal { line, why: "A field can't be void." }
+    :named(:unknown(name)) => {
       _ = @questions.add(:shapes_of(name))
       @answers.types.get(name) else Kind.u8.shapes()
     }

@@ -1,7 +1,10 @@
+import ../rules/samples { Sample }
 import ./tokens { tokens_of }
 
+const machines = Sample.blank.record().machines
+
 fn outcome(text: Str, answers: Answers = Answers {}) -> Text {
-  found = read_struct(tokens_of(text), answers) catch e { return "{e.line}: {e.why}" }
+  found = read_struct(tokens_of(text), answers, machines) catch e { return "{e.line}: {e.why}" }
   found.members
     .map(member => {
       (left, right) = (member.shapes.left, member.shapes.right)
@@ -90,7 +93,7 @@ test "each other type and length is asked once, unless it's only pointed to" {
       double h;
     };
     """
-  expect read_struct(tokens_of(text), Answers {}).questions == [
+  expect read_struct(tokens_of(text), Answers {}, machines).questions == [
     :shapes_of("struct list_head"),
     :length_of("N+1"),
     :length_of("sizeof(long int)"),
@@ -104,4 +107,62 @@ test "answers give sizes and counts, within the limits" {
   answers.lengths["N"] = 100
   expect outcome("struct s \{ lock_t a[N][3]; };", answers: answers) == "a 300 of 8@8 8@4"
   expect outcome("struct s \{ u8 a[N][N]; };", answers: answers) == "1: A count is from 1 to 9,999."
+}
+
+fn aligned(body: Str) -> Text { members(body) }
+
+test aligned {
+  "u32 a[4] ____cacheline_aligned;"            => "a 4 of 4@64 4@32"
+  "u64 a __aligned(2), b __aligned(0x10), c;"  => "a 1 of 8@8 8@4, b 1 of 8@16 8@16, c 1 of 8@8 8@4"
+  "u8 a ____cacheline_aligned __aligned(64);"  => "a 1 of 1@64 1@64"
+  "u8 a __aligned(128) ____cacheline_aligned;" => "a 1 of 1@128 1@128"
+  "void (*a)(void) __aligned(4096);"           => "a 1 of 8@4096 4@4096"
+}
+
+test "an alignment that the page can't hold is refused" {
+  expect refused("u8 b __aligned({each("0", "3", "8192", "BYTES", "sizeof(long)", "")});")
+    == "3: An alignment is a plain number: a power of two, up to 4,096."
+}
+
+fn inner(body: Str) -> Text { members(body) }
+
+test inner {
+  "union \{ u64 a; char b[9]; };"               => "a 1 of 16@8 12@4"
+  "struct \{ u8 a; u64 b; u8 c; } d[2], *e;"    => "d 2 of 24@8 16@4, e 1 of 8@8 4@4"
+  "union \{ struct \{ u8 a, b, c; }; u16 d; };" => "a 1 of 4@2 4@2"
+  "u8 a; struct tag \{ u8 a, b; } b;"           => "a 1 of 1@1 1@1, b 1 of 2@1 2@1"
+  "struct \{ u8 a, b __aligned(8); } c;"        => "c 1 of 16@8 16@8"
+  "struct \{ u8 a; } b __aligned(8);"           => "b 1 of 1@8 1@8"
+  "struct \{ u8 a; } __aligned(8) b;"           => "b 1 of 8@8 8@8"
+  "struct \{ u8 a; } ____cacheline_aligned;"    => "a 1 of 64@64 32@32"
+  "union \{ u8 a[9999], b[9999]; };"            => "a 1 of 9999@1 9999@1"
+}
+
+test "an inner body is refused at the first line that's wrong" {
+  (text, start) = each(
+    ("union \{\nu8 a;\nu8 b:1;\n};", "4: The name “a” is repeated."),
+    ("union \{\nu8 a;\n#if B\n};", "4: The name “a” is repeated."),
+    ("union \{ u8 b, c; };\nu8 c;", "4: The name “c” is repeated."),
+    ("struct \{\nu8 b[9999];\nu8 c;\nu8 d:1;\n} e;", "5: A size is from 1 to 9,999 bytes"),
+    ("struct \{ u16 b; u8 c[9997]; };", "3: A size is from 1 to 9,999 bytes"),
+    ("struct \{ u8 b[9000];\n} __aligned(4096);", "4: A size is from 1 to 9,999 bytes"),
+    ("struct \{\nu8 b;\n} __packed;", "5: Packing isn't read"),
+    ("struct \{ u8 b; } ____cacheline_aligned_in_smp;", "3: “____cacheline_aligned_in_smp” isn't"),
+    ("struct tag \{ u8 b; };", "3: “;” isn't understood."),
+    ("struct \{ };", "3: There are no fields between the braces."),
+  )
+  expect refused(text).first_bytes(start.size) == start
+}
+
+test "bodies are read as deep as C promises, and no depth breaks the reader" {
+  nested = "union \{ ".repeat(63) + "u8 a;" + " };".repeat(63)
+  expect members(nested) == "a 1 of 1@1 1@1"
+  expect members("union \{ ".repeat(5000)) == "1: This is nested too deeply to read."
+}
+
+test "an inner body counts as one field, however many members it has" {
+  many = List.filled_by(64, i => "u8 f{i};").join("")
+  expect members("struct \{ {many} u8 g; };") == "f0 1 of 65@1 65@1"
+  expect members("{many}\nstruct \{\nu8 g:1; }{each("", " h")};")
+    .starts_with("2: A record has at most")
 }

@@ -43,9 +43,6 @@ fn comment_size(text: Str) -> Int? {
 
 fn first_token(text: Str) -> (Int, Sort) {
   first = text.get(0) else return (0, :end)
-  if first == '#' {
-    return (text.size, :fault("Lines that start with # aren't read."))
-  }
 
   if text.starts_with("/*") and not text[2..].contains("*/") {
     return (text.size, :fault("This comment is never closed."))
