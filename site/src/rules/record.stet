@@ -1,5 +1,6 @@
 // The document that's being edited: a record's fields, and the machines that it has to suit.
 import json { Json }
+import ./answers { Answers }
 import ./field { Field }
 import ./machine { Copies, Machine }
 import ./pair { Pair }
@@ -19,6 +20,7 @@ pub data Record is Json {
   fixed: Size,
   machines: Pair<Machine>,
   copies: Copies,
+  answers: Answers = Answers {},
 } where fixed <= fields.size
 
 pub fn Record.is_full(self) -> Bool { @fields.size == max_fields }
@@ -43,7 +45,7 @@ spec fn without(fields: [Field], id: Int) -> [Field] { fields.filter(field => fi
 spec fn keeps_all_but(id: Int, before: Record, after: Record) -> Bool {
   without(after.pinned(), id) == without(before.pinned(), id)
     and without(after.free(), id) == without(before.free(), id)
-    and (after.name, after.machines, after.copies) == (before.name, before.machines, before.copies)
+    and identical(after, Record { ..before, fields: after.fields, fixed: after.fixed })
 }
 
 // A new field always goes after the fixed ones.
