@@ -8,6 +8,7 @@ import ./views/legend { Legend }
 import ./views/machine_panel { MachinePanel }
 import ./views/new_field { NewField }
 import ./views/open_question { OpenQuestion }
+import ./views/paste_dialog { PasteDialog }
 import ./views/summary_bar { SummaryBar }
 import ./views/toolbar { Toolbar }
 import ./workspace
@@ -55,7 +56,10 @@ view Page() {
         <SummaryBar record={workspace.record} fields={workspace.shown_fields}/>
       }
     </main>
-    if workspace.offered is not none { <OpenQuestion/> }
+    <PasteDialog/>
+    if workspace.offered is not none {
+      <OpenQuestion on.accept={workspace.accept_offer()} on.decline={workspace.decline_offer()}/>
+    }
     <toasts.ToastList/>
     <tooltips.Tooltips/>
   </div>

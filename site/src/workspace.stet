@@ -80,11 +80,15 @@ fn follow_other_tab() {
   stop_typing()
 }
 
-// Asks first if this would replace someone's work, since Undo doesn't outlast the tab.
-pub fn open(other: Record) {
+// If so, the person is asked first, since Undo doesn't outlast the tab.
+pub fn would_lose_work(other: Record) -> Bool {
   is_sample = not @is_unreadable and Sample.all.any(sample => sample.record() == @record)
+  not is_sample and other != @record
+}
+
+pub fn open(other: Record) {
   @offered = other
-  if is_sample or other == @record { accept_offer() }
+  if not would_lose_work(other) { accept_offer() }
 }
 
 pub fn accept_offer() {

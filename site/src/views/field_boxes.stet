@@ -7,7 +7,7 @@ import ../workspace
 import ./number_box { NumberBox }
 import ./tint { hue_of }
 
-const alignments: [Alignment] = [1, 2, 4, 8, 16, 32, 64, 128, 256, 512, 1024, 2048, 4096]
+pub const alignments: [Alignment] = [1, 2, 4, 8, 16, 32, 64, 128, 256, 512, 1024, 2048, 4096]
 
 // Each box has a full label of its own, so a screen reader doesn't need these.
 pub view Headings() {

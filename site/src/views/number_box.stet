@@ -14,12 +14,23 @@ const sentence_id = "refusal"
 
 // `on.enter` comes at each key, with the number to use. While the text is refused, that's the
 // number from before the edit, and not the digits that were typed so far. `on.refuse` says whether
-// it is.
-pub view NumberBox(number: Int, quantity: Quantity, on.enter: Int, on.refuse: Bool, ...input) {
-  var typed: Int? = number
+// it is. A box may start with no number, and then `on.clear` comes in place of that earlier one.
+pub view NumberBox(
+  number: Int?,
+  quantity: Quantity,
+  on.enter: Int,
+  on.clear,
+  on.refuse: Bool,
+  ...input,
+) {
+  var typed = number
   var before = number
-  live is_refused = not (@typed is some(it) and 1 <= it <= quantity.most)
-  live meant = if @typed is some(it) and not @is_refused { it } else { @before }
+  var is_edited = false
+
+  // Text that's no number is none already, so it takes a new field to make it blank again.
+  var times_blanked = 0
+  live is_refused = @is_edited and not (@typed is some(it) and 1 <= it <= quantity.most)
+  live meant = if @is_refused { @before } else { @typed }
 
   // The number can also be changed by Undo, by a button or in another tab.
   task follow_number {
@@ -28,22 +39,25 @@ pub view NumberBox(number: Int, quantity: Quantity, on.enter: Int, on.refuse: Bo
     if number != @meant { settle(number) }
   }
 
-  fn settle(settled: Int) {
-    (@typed, @before) = (settled, settled)
+  fn settle(settled: Int?) {
+    if @is_refused and settled is none { @times_blanked += 1 }
+    (@typed, @before, @is_edited) = (settled, settled, false)
     on.refuse(false)
   }
 
   fn report() {
-    on.enter(@meant)
+    @is_edited = true
+    if @meant is some(meant) { on.enter(meant) } else { on.clear() }
     on.refuse(@is_refused)
   }
 
   fn step(by: Int) {
-    settle((@meant + by).clamp(1, quantity.most))
+    settle(((@meant else 0) + by).clamp(1, quantity.most))
     report()
   }
 
   <input
+    key={@times_blanked}
     inputmode="numeric"
     autocomplete="off"
     aria-invalid={@is_refused}

@@ -1,19 +1,18 @@
-// Asks before a sample or a shared record replaces someone's work. `dialog.confirm` won't do, since
+// Asks before a sample, a link or a paste replaces someone's work. `dialog.confirm` won't do, since
 // it takes a pasted fragment for Back, and declines.
 import widgets/dialog
-import ../workspace
 
-pub view OpenQuestion() {
+pub view OpenQuestion(on.accept, on.decline) {
   <dialog.AlertDialog
     class="confirm"
     aria-label="Open another record?"
-    on.close={workspace.decline_offer()}
+    on.close={on.decline()}
   >
     <h2>"Open another record?"</h2>
     <p>"It will replace the one that you've been working on."</p>
     <div class="confirm-buttons">
-      <button on.click={workspace.decline_offer()}>"Keep mine"</button>
-      <button class="primary" on.click={workspace.accept_offer()}>"Open it"</button>
+      <button on.click={on.decline()}>"Keep mine"</button>
+      <button class="primary" on.click={on.accept()}>"Open it"</button>
     </div>
   </dialog.AlertDialog>
 }

@@ -9,3 +9,8 @@ pub fn order(tab: BrowserTab) -> Text {
   rows = tab.count(css(".fields li"))
   List.filled_by(rows, i => tab.value(css(".fields li:nth-of-type({i + 1}) .name"))).join(" ")
 }
+
+// The offsets on each machine, from the table.
+pub fn offsets(tab: BrowserTab) -> List<Text> {
+  [2, 5].map(column => tab.texts(css(".offsets tbody td:nth-child({column})")).join(" "))
+}

@@ -4,6 +4,7 @@ import widgets/shortcuts
 import ../rules/samples { Sample }
 import ../sharing
 import ../workspace
+import ./paste_dialog { PasteButton }
 
 type Step = back | forward
 
@@ -48,6 +49,7 @@ pub view Toolbar() {
         <menus.MenuItem on.click={workspace.open(sample.record())}>{sample.title}</menus.MenuItem>
       }
     </menus.Menu>
+    <PasteButton/>
     <button on.click={sharing.copy_link()}><Icon name={icons.link}/>"Copy link"</button>
   </div>
 }

@@ -1,0 +1,120 @@
+// The boxes in which a pasted struct's questions are answered.
+import ../c/members { Question }
+import ../rules/answers { Answers }
+import ../rules/field { Alignment, Count, ItemSize, Shape }
+import ../rules/pair { Pair, Side, both }
+import ../rules/record { Record }
+import ../wording { machine_name }
+import ../workspace
+import ./field_boxes { alignments }
+import ./number_box { NumberBox }
+
+// What's in one question's boxes, any of which may be blank. A type has shapes, and an array a length.
+pub data Reply { key question: Question, shapes: Pair<DraftShape>, length: Count? = none }
+pub data DraftShape { size: ItemSize? = none, alignment: Alignment? = none }
+
+pub fn first_reply(question: Question, record: Record) -> Reply {
+  var reply = Reply { question, shapes: both(_ => DraftShape {}) }
+  match question {
+    :length_of(text) => reply.length = record.answers.lengths.get(text)
+    :shapes_of(name) => if record.answers.types.get(name) is some(known) {
+      reply.shapes =
+        both(side => DraftShape { size: known.at(side).size, alignment: known.at(side).alignment })
+    }
+  }
+
+  reply
+}
+
+// A reply with a blank in it leaves its question with no answer, and not with an earlier one.
+pub fn answers_with(replies: [Reply], take answers: Answers) -> Answers {
+  for reply in replies {
+    match reply.question {
+      :length_of(text) => if reply.length is some(length) {
+        answers.lengths[text] = length
+      } else {
+        _ = answers.lengths.swap_remove(text)
+      }
+      :shapes_of(name) => if reply.full_shapes() is some(shapes) {
+        answers.types[name] = shapes
+      } else {
+        _ = answers.types.swap_remove(name)
+      }
+    }
+  }
+
+  answers
+}
+
+fn Reply.full_shapes(self) -> Pair<Shape>? {
+  Pair { left: try @shapes.left.full(), right: try @shapes.right.full() }
+}
+
+fn DraftShape.full(self) -> Shape? { Shape { size: try @size, alignment: try @alignment } }
+
+// `on.refuse` says whether a box is refusing what's typed in it.
+pub view Replies(edit replies: List<Reply>, on.refuse: Bool) {
+  <section id="replies" class="replies" tabindex="-1" aria-label="What the text doesn't say">
+    <h3>"What the text doesn't say"</h3>
+    for i, reply in @replies {
+      <div class="reply">
+        match reply.question {
+          :shapes_of(name) => {
+            <code>{name}</code>
+            <ShapeReply
+              shape={edit @replies[i].shapes.left}
+              subject={name}
+              side={:left}
+              on.refuse={on.refuse(value)}
+            />
+            <ShapeReply
+              shape={edit @replies[i].shapes.right}
+              subject={name}
+              side={:right}
+              on.refuse={on.refuse(value)}
+            />
+          }
+          :length_of(text) => {
+            <code>{text}</code>
+            <label>
+              "Length, on both machines"
+              <NumberBox
+                aria-label="Length {text}"
+                number={reply.length}
+                quantity={:count}
+                on.enter={@replies[i].length = value}
+                on.clear={@replies[i].length = none}
+                on.refuse={on.refuse(value)}
+              />
+            </label>
+          }
+        }
+      </div>
+    }
+  </section>
+}
+
+view ShapeReply(edit shape: DraftShape, subject: Str, side: Side, on.refuse: Bool) {
+  live machine = machine_name(workspace.record, side)
+
+  <div class="shape">
+    <label>
+      <span><b>{@machine}</b> " size"</span>
+      <NumberBox
+        aria-label="Size of {subject} on {@machine}"
+        number={@shape.size}
+        quantity={:size}
+        on.enter={@shape.size = value}
+        on.clear={@shape.size = none}
+        on.refuse={on.refuse(value)}
+      />
+    </label>
+    <label>
+      "Align"
+      <select aria-label="Alignment of {subject} on {@machine}" value={edit @shape.alignment}>
+        <option value=""></option>
+        for alignment in alignments { <option value="{alignment}">"{alignment}"</option> }
+      </select>
+    </label>
+  </div>
+}
