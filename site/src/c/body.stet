@@ -5,12 +5,16 @@ import ../rules/pair { Pair, Side, both }
 import ../rules/record { max_fields }
 import ./cursor { Refusal }
 
+// Where a member is among the tokens. In `u8 a, *b[2];`, b's statement is `from` u8, its `type_end`
+// is a, its `declarator` starts at the star, and its `lengths_end` and `end` are the semicolon.
+pub data Span { from: Int, type_end: Int, declarator: Int, name: Int, lengths_end: Int, end: Int }
+
 // `inner_names` are those of a nameless union's or struct's members, which C counts as the outer
 // body's own. Any other member has none.
 pub data Member {
   name: Text,
   shapes: Pair<Shape>,
-  count: Count = 1,
+  count: Count = 1, span: Span,
   inner_names: List<Text> = [],
 }
 

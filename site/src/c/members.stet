@@ -5,7 +5,7 @@ import ../rules/field { Alignment, Count, Shape }
 import ../rules/machine { Machine }
 import ../rules/pair { Pair, Side, both }
 import ../rules/samples { Kind }
-import ./body { Body, Member }
+import ./body { Body, Member, Span }
 import ./cursor { Cursor, Refusal }
 import ./tokens { Token }
 import ./words {
@@ -68,14 +68,16 @@ fn Reader.fill(edit self, take body: Body) -> Body {
 
 // Reads up to a semicolon, as in `u8 a, *b;`.
 fn Reader.statement(edit self, edit body: Body) {
+  from = @cursor.at
   while @cursor.eat_any(qualifiers) {}
-  if @sees_nameless() { return @nameless(edit body) }
+  if @sees_nameless() { return @nameless(edit body, from) }
   base = @base(body)
   while @cursor.eat_any(qualifiers) {}
+  type_end = @cursor.at
   loop {
     line = @cursor.next().line
     body.need_room(line)
-    body.add(@declarator(base, body), line)
+    body.add(@declarator(base, body, from, type_end), line)
     if not @cursor.eat(",") { return }
   }
 }
@@ -94,13 +96,15 @@ fn Reader.sees_nameless(self) -> Bool {
   false
 }
 
-fn Reader.nameless(edit self, edit outer: Body) {
+fn Reader.nameless(edit self, edit outer: Body, from: Int) {
   (is_union, line) = (@cursor.sees("union"), @cursor.next().line)
   outer.need_room(line)
   @cursor.step()
   (members, shapes) = @inner(is_union, outer.taken)
   inner_names = members.flat_map(member => member.names())
-  outer.add(Member { name: members[0].name, shapes, inner_names }, line)
+  end = @cursor.at
+  span = Span { ..members[0].span, from, type_end: end, declarator: end, end }
+  outer.add(Member { name: members[0].name, shapes, span, inner_names }, line)
 }
 
 fn Reader.base(edit self, outer: Body) -> Base {
@@ -164,7 +168,8 @@ fn Reader.run_of_words(edit self) -> Meaning {
 
 // Reads one field, as in `*b[2]` or `(*close)(int)`. What's nearest its name says what it is: the
 // lengths after it make an array, and then a star before it makes the items pointers.
-fn Reader.declarator(edit self, base: Base, body: Body) -> Member {
+fn Reader.declarator(edit self, base: Base, body: Body, from: Int, type_end: Int) -> Member {
+  declarator = @cursor.at
   var is_pointer = @stars(), open_brackets = 0
   while @cursor.sees("(") {
     macro = @macro_refusal()
@@ -174,7 +179,7 @@ fn Reader.declarator(edit self, base: Base, body: Body) -> Member {
   }
 
   @refuse_bit_field()
-  line = @cursor.next().line
+  (name_at, line) = (@cursor.at, @cursor.next().line)
   name = @name("a field's name")
   if body.taken.has(name) { fail Refusal { line, why: "The name “{name}” is repeated." } }
 
@@ -185,6 +190,7 @@ fn Reader.declarator(edit self, base: Base, body: Body) -> Member {
   var shapes = if is_pointer { Kind.pointer.shapes() } else { @shapes_of(base, line) }
   var count: Count = 1
   while @cursor.sees("[") { count = @times_length(count) }
+  lengths_end = @cursor.at
 
   // The rest is about what's pointed to, which takes no room here.
   for _ in 0..open_brackets {
@@ -199,7 +205,8 @@ fn Reader.declarator(edit self, base: Base, body: Body) -> Member {
     shapes.at(side).alignment = max(shapes.at(side).alignment, least.at(side))
   }
 
-  Member { name, shapes, count }
+  span = Span { from, type_end, declarator, name: name_at, lengths_end, end: @cursor.at }
+  Member { name, shapes, count, span }
 }
 
 // Passes any stars and qualifiers, and says whether there was a star.

@@ -4,6 +4,7 @@ import ../rules/field { Field }
 import ../rules/record { Fields, Record }
 import ../wording { field_name }
 import ./members { Question, read_struct }
+import ./sources { sources_of }
 import ./tokens { tokens_of }
 
 // What has to be asked about this text. It's read with no answers, since an old one mustn't get it
@@ -21,14 +22,16 @@ pub fn is_answered(question: Question, answers: Answers) -> Bool {
 
 // It's none while a question has no answer, since nothing may be guessed.
 pub fn pasted(text: Str, answers: Answers, record: Record) -> Record? {
-  found = read_struct(tokens_of(text), answers, record.machines)
+  tokens = tokens_of(text)
+  found = read_struct(tokens, answers, record.machines)
   if not found.questions.all(question => is_answered(question, answers)) { return none }
+  (frame, sources) = sources_of(tokens, found.members)
   fields = List.filled_by(found.members.size, id => {
     member = found.members[id]
-    Field { id, name: member.name, shapes: member.shapes, count: member.count }
+    Field { id, name: member.name, shapes: member.shapes, count: member.count, source: sources[id] }
   })
 
-  Record { ..with_fields(record, fields), name: found.name, answers }
+  Record { ..with_fields(record, fields), name: found.name, answers, frame }
 }
 
 fn with_fields(record: Record, fields: Fields) -> Record {

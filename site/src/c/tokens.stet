@@ -24,6 +24,35 @@ pub fn tokens_of(text: Str) -> List<Token> {
 
 pub fn joined(tokens: [Token]) -> Text { tokens.map(token => token.space + token.text).join("") }
 
+// Where each comment starts and ends, in text that has only comments and blanks.
+fn comment_ranges(space: Str) -> List<(Int, Int)> {
+  var ranges = List<(Int, Int)>(), at = space.bytes.skip(0, blanks)
+  while comment_size(space[at..]) is some(size) {
+    ranges.push((at, at + size))
+    at = space.bytes.skip(at + size, blanks)
+  }
+
+  ranges
+}
+
+pub fn comments_in(space: Str) -> List<Text> {
+  comment_ranges(space).map(((from, to)) => copy space[from..to])
+}
+
+// The positions of the newlines that aren't inside a comment.
+pub fn line_breaks(space: Str) -> List<Int> {
+  var breaks = List<Int>(), start = 0
+  for (from, to) in comment_ranges(space) + [(space.size, space.size)] {
+    for at in start..from {
+      if space[at] == '\n' { breaks.push(at) }
+    }
+
+    start = to
+  }
+
+  breaks
+}
+
 fn past_space(text: Str, from: Int) -> Int {
   var at = text.bytes.skip(from, blanks)
   while comment_size(text[at..]) is some(size) { at = text.bytes.skip(at + size, blanks) }

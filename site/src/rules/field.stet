@@ -1,5 +1,6 @@
 import json { Json }
 import ./pair { Pair, Side }
+import ./source { Source }
 
 // These limits keep the memory of a billion records within an Int.
 pub type ItemSize = Int where 1 <= it <= 9999, "A size is from 1 to 9,999 bytes."
@@ -17,6 +18,8 @@ pub data Field is Json {
   shapes: Pair<Shape>,
   count: Count = 1,
   is_busy: Bool = false,
+  // A pasted field carries its text, so whatever moves a field whole moves that too.
+  source: Source? = none,
 }
 
 // An array's items lie end to end, so only the field as a whole is aligned.

@@ -4,6 +4,7 @@ import ./answers { Answers }
 import ./field { Field }
 import ./machine { Copies, Machine }
 import ./pair { Pair }
+import ./source { Frame }
 
 // With this many, the search for an order is still quick enough to run at every key.
 pub const max_fields = 64
@@ -21,6 +22,7 @@ pub data Record is Json {
   machines: Pair<Machine>,
   copies: Copies,
   answers: Answers = Answers {},
+  frame: Frame? = none,
 } where fixed <= fields.size
 
 pub fn Record.is_full(self) -> Bool { @fields.size == max_fields }
