@@ -1,0 +1,93 @@
+// Writes one field as C: in its own text if that still fits it, and otherwise afresh.
+import ../rules/field { Field, Shape }
+import ../rules/pair { Pair, Side }
+import ../rules/record { Record }
+import ../rules/samples { Kind }
+import ../rules/source { Source }
+import ../wording { field_name, machine_name }
+import ./members { Question, read_struct }
+import ./paste { is_answered }
+import ./tokens { Token, comments_in, joined, tokens_of }
+
+// `names` are all that the text declares in the record, and `questions` what its sizes depend on.
+pub data Kept { text: Text, names: List<Text>, questions: List<Question> }
+
+// A pasted field's text, with its present name and count. It's none if the text, with the record's
+// answers and line sizes, no longer gives the field's sizes and alignments.
+pub fn kept_text(field: Field, record: Record) -> Kept? {
+  source = try field.source
+  var tokens = tokens_of("struct s \{{source.code}};")
+  found = read_struct(tokens, record.answers, record.machines) catch _ { return none }
+  [member] = found.members else return none
+  if member.shapes != field.shapes or not found.questions.all(it => is_answered(it, record.answers)) {
+    return none
+  }
+
+  (name, span) = (field_name(field), member.span)
+  var names = member.names()
+  if field.count > 1 and not member.inner_names.is_empty() {
+    // An array of unions needs a name of its own.
+    tokens[span.end - 1].text += " {name}[{field.count}]"
+    names = [name]
+  } else {
+    tokens[span.name].text = name
+    names[0] = name
+    if field.count != member.count { set_count(edit tokens[span.name..span.lengths_end], field.count) }
+  }
+
+  text = source.above + joined(tokens[span.from..=span.end]) + source.after
+  Kept { text, names, questions: found.questions }
+}
+
+// `tokens` are a name and its lengths. One number takes their place, and any comments there stay.
+fn set_count(edit tokens: [Token], count: Int) {
+  if tokens.size == 1 {
+    tokens[0].text += "[{count}]"
+    return
+  }
+
+  tokens[2].text = "{count}"
+  for i in 3..tokens.size - 1 {
+    tokens[i].text = ""
+    if tokens[i].space.is_blank() { tokens[i].space = "" }
+  }
+}
+
+pub fn kind_of(field: Field) -> Kind? { Kind.all.first_where(kind => kind.shapes() == field.shapes) }
+
+// A field's statement in a type that the page chose, which is `made_up` if no button fits.
+pub fn fresh_code(field: Field, made_up: Str, record: Record) -> Text {
+  declarator = field_name(field) + if field.count > 1 { "[{field.count}]" } else { "" }
+  match kind_of(field) {
+    some(:pointer) => "void *{declarator};"
+    some(kind) => "{kind.name} {declarator};"
+    none => "{made_up} {declarator}; {numbers_comment(field.shapes, record)}"
+  }
+}
+
+fn numbers_comment(shapes: Pair<Shape>, record: Record) -> Text {
+  numbers = Side.all.map(side => {
+    // A machine's name mustn't end the comment.
+    machine = machine_name(record, side).replace("*/", "* /")
+    "size {shapes.at(side).size}, align {shapes.at(side).alignment} on {machine}"
+  })
+
+  "/* {numbers.join("; ")} */"
+}
+
+// Puts the field's comments around fresh code. Those that were inside its old code go above.
+pub fn with_comments(code: Str, field: Field) -> Text {
+  source = field.source else return "\t{code}"
+  inside = tokens_of(source.code).flat_map(token => comments_in(token.space))
+  moved_up = inside.map(comment => "\t{comment}\n").join("")
+  "{source.above}{moved_up}\t{code}{without_numbers(source.after)}"
+}
+
+// The page's own comment, if it was pasted back, gives numbers that are no longer true.
+fn without_numbers(after: Str) -> Str {
+  (comment, some(rest)) = (after.strip_prefix(" /* size ") else return after).cut_text(" */") else {
+    return after
+  }
+
+  if comment.count(", align ") == 2 and comment.contains("; size ") { rest } else { after }
+}
