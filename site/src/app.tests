@@ -93,7 +93,7 @@ test "a phone's bar doesn't pass off a preview's sizes as the record's" {
 test "every part of the page that a preview changes says so, until the preview ends" {
   tab = open_tab("/")
   tab.resize(360, 740)
-  tab.click(role(:tab, each("Offsets", "Text for a commit message")))
+  tab.click(role(:tab, each("Offsets", "Text for a commit message", "Declaration")))
   parts = css(".panel, main > aside")
   before = tab.texts(parts)
   tab.click("Preview")

@@ -29,3 +29,20 @@
   align-items: start;
   gap: 0.85rem;
 }
+
+.declaration {
+  display: grid;
+  grid-template-columns: minmax(0, 1fr);
+  gap: 0.5rem;
+}
+
+.declaration .alert { overflow-wrap: anywhere }
+
+/* On a phone the long title wraps, so that the third tab is in sight. */
+@media (max-width: 36rem) {
+  .panel :global([role=tab]) {
+    flex: 0 1 auto;
+    height: auto;
+    white-space: normal;
+  }
+}

@@ -1,20 +1,22 @@
-// Every field's numbers, as a table or as text.
+// Every field's numbers, as a table, as text or as C.
 import fields { Fields }
 import extra/code_view
 import extra/data_table { column }
 import widgets/tabs
+import ../c/declaration { declaration }
 import ../report { report }
 import ../rules/field { Field }
 import ../rules/layout { lay_out }
 import ../rules/pair { Side }
 import ../rules/record { Record, max_fields }
-import ../wording { field_name, machine_name }
+import ../wording { field_name, machine_name, record_name }
 import ./preview_badge { PreviewBadge }
 import ./tint { hue_of }
 
 table Form | title: Str {
   offsets  | "Offsets"
   text     | "Text for a commit message"
+  c        | "Declaration"
 }
 
 data Row {
@@ -57,9 +59,27 @@ pub view Details(record: Record, order: [Field]) {
             />
           }
         </div>
+        :c => <Declaration record={record} order={order}/>
       }
     </tabs.Panel>
   </section>
+}
+
+view Declaration(record: Record, order: [Field]) {
+  <div class="declaration">
+    match declaration(record, order) {
+      :text(text) => <code_view.Code
+        text={text}
+        language="c"
+        title="struct {record_name(record)}"
+        line_numbers={false}
+      />
+      :rename(sentences) => for sentence in sentences { <p class="alert warning">{sentence}</p> }
+      :damaged => <p class="alert warning">
+        "The text that's kept with this record doesn't match its fields. Paste the struct again."
+      </p>
+    }
+  </div>
 }
 
 view Offsets(record: Record, order: [Field]) {

@@ -3,6 +3,7 @@ import icons { Icon }
 import extra/code_view
 import widgets/dialog
 import ../c/cursor { Refusal }
+import ../c/declaration { answers_for }
 import ../c/paste { pasted, questions_in }
 import ../workspace
 import ./open_question { OpenQuestion }
@@ -19,6 +20,13 @@ var replies: List<Reply> = []
 var refusal: Refusal? = none
 var lacks_answers = false
 
+// They may have been filled in from a record that's no longer there.
+task forget_replies {
+  restart on workspace.record
+
+  if @stage == :closed { @replies = [] }
+}
+
 // The button is pressed once to see the questions, if there are any, and again to answer them.
 fn submit(is_confirmed: Bool) {
   (@stage, @refusal, @lacks_answers) = (:editing, none, false)
@@ -28,10 +36,11 @@ fn submit(is_confirmed: Bool) {
     return
   }
 
+  known = answers_for(@entered, record)
   were_all_shown = questions.all(question => @replies.any(reply => reply.question == question))
   @replies = questions.map(
     question => @replies.first_where(it => it.question == question)
-      else first_reply(question, record)
+      else first_reply(question, known)
   )
   if not were_all_shown { return Window.focus("replies") }
 

@@ -1,5 +1,5 @@
 // Reads back what the page shows.
-import test_tabs { BrowserTab, css }
+import test_tabs { BrowserTab, css, role }
 
 // The record's size on each machine.
 pub fn sizes(tab: BrowserTab) -> List<Text> { tab.texts(css(".figures .equals dd")) }
@@ -13,4 +13,12 @@ pub fn order(tab: BrowserTab) -> Text {
 // The offsets on each machine, from the table.
 pub fn offsets(tab: BrowserTab) -> List<Text> {
   [2, 5].map(column => tab.texts(css(".offsets tbody td:nth-child({column})")).join(" "))
+}
+
+// The Declaration, as its button copies it. This leaves the table of offsets in view.
+pub fn declared(tab: BrowserTab) -> Text {
+  tab.click(role(:tab, "Declaration"))
+  tab.click(css(".declaration button"))
+  tab.click(role(:tab, "Offsets"))
+  tab.copied() else panic("nothing was copied")
 }

@@ -3,7 +3,6 @@ import ../c/members { Question }
 import ../rules/answers { Answers }
 import ../rules/field { Alignment, Count, ItemSize, Shape }
 import ../rules/pair { Pair, Side, both }
-import ../rules/record { Record }
 import ../wording { machine_name }
 import ../workspace
 import ./field_boxes { alignments }
@@ -13,11 +12,11 @@ import ./number_box { NumberBox }
 pub data Reply { key question: Question, shapes: Pair<DraftShape>, length: Count? = none }
 pub data DraftShape { size: ItemSize? = none, alignment: Alignment? = none }
 
-pub fn first_reply(question: Question, record: Record) -> Reply {
+pub fn first_reply(question: Question, answers: Answers) -> Reply {
   var reply = Reply { question, shapes: both(_ => DraftShape {}) }
   match question {
-    :length_of(text) => reply.length = record.answers.lengths.get(text)
-    :shapes_of(name) => if record.answers.types.get(name) is some(known) {
+    :length_of(text) => reply.length = answers.lengths.get(text)
+    :shapes_of(name) => if answers.types.get(name) is some(known) {
       reply.shapes =
         both(side => DraftShape { size: known.at(side).size, alignment: known.at(side).alignment })
     }
