@@ -115,3 +115,27 @@ test "a struct with a slip in it is refused at one of its lines, or else pastes 
 
   if found is some(shown) { expect_to_paste_back(shown) }
 }
+
+// For slow/against_gcc.py: a text that the page takes, and its Declaration after some edits, each
+// followed by the page's offsets as assertions. An odd seed's text has a slip in it.
+fn for_gcc(seed: Int) -> List<Text> {
+  text = if seed % 2 == 0 { drawn_struct(seed, false).text } else { slipped(seed) }
+  known = answered_record()
+  var record = (pasted(text, known.answers, known) catch _ { none }) else return []
+  as_pasted = text + assertions(record)
+
+  var rng = random.new(seed)
+  for edit field in record.fields {
+    if rng.chance(0.3) { field.name += "_renamed" }
+    if rng.chance(0.3) { field.count = rng.between(1, 4) }
+  }
+
+  [as_pasted, text_of(record) + assertions(record)]
+}
+
+fn assertions(record: Record) -> Text {
+  (left, right) = (offsets(record, :left), offsets(record, :right))
+  figures = record.fields.map(field => "__builtin_offsetof(struct {record.name}, {field.name})")
+    + ["sizeof(struct {record.name})"]
+  List.filled_by(figures.size, i => "\nIS({figures[i]}, {left[i]}, {right[i]});").join("")
+}
