@@ -1,6 +1,6 @@
 import test_tabs { open_tab }
 import ./rules/samples { Sample }
-import ./views/reading { order, sizes }
+import ./views/reading { declared, order, sizes }
 
 with test_tabs
 
@@ -30,4 +30,19 @@ test "a link that was cut short changes nothing, and says so" {
   tab = open_tab("/#{fragment_for(Sample.packet_queue.record()).first_bytes(200)}")
   expect tab.is_visible("That link is damaged, so its record wasn't opened.")
   expect sizes(tab) == ["96", "72"]
+}
+
+// As it was written before a record had pasted text or answers.
+const old_record = `{"name":"old","fields":[{"id":4,"name":"a","shapes":{"left":{"size":8,"alignment":8},"right":{"size":4,"alignment":4}},"count":3,"is_busy":true}],"fixed":1,"machines":{"left":{"name":"Heron","line_size":64,"page_size":8192},"right":{"name":"Wren","line_size":32,"page_size":4096}},"copies":7}`
+
+test "an old link or saved record still opens, and has a Declaration" {
+  tab = open_tab("/")
+  if each(true, false) {
+    tab.visit("/#{codec.base64_url(old_record)}")
+  } else {
+    tab.store(:unsent, "record", old_record)
+    tab.reload()
+  }
+
+  expect sizes(tab) == ["24", "12"] and declared(tab) == "struct old \{\n\tvoid *a[3];\n};"
 }
