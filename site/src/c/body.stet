@@ -14,7 +14,8 @@ pub data Span { from: Int, type_end: Int, declarator: Int, name: Int, lengths_en
 pub data Member {
   name: Text,
   shapes: Pair<Shape>,
-  count: Count = 1, span: Span,
+  count: Count = 1,
+  span: Span,
   inner_names: List<Text> = [],
 }
 

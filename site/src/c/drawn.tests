@@ -35,9 +35,8 @@ const lengths: [(Str, Int)] = [("1", 1), ("0x2", 2), ("3U", 3), ("010", 8), ("N"
 pub fn answered_record() -> Record {
   var answers = Answers {}
   for (name, numbers) in types[types.size - 2..] {
-    answers.types[name] = both(
-      side => Shape { size: numbers[2 * Int(side)], alignment: numbers[2 * Int(side) + 1] }
-    )
+    answers.types[name] =
+      both(side => Shape { size: numbers[2 * Int(side)], alignment: numbers[2 * Int(side) + 1] })
   }
 
   answers.lengths["N"] = 5
@@ -95,7 +94,8 @@ fn Pen.gap(edit self) -> Text {
 fn Pen.write(edit self, tokens: Str) {
   for token in tokens.words() {
     gap = @gap()
-    would_join = gap == "" and not "*,;()[]\{}-".contains(token)
+    would_join = gap == ""
+      and not "*,;()[]\{}-".contains(token)
       and not ["*", ",", ";", "(", ")", "[", "]", "\{", "}"].any(mark => @text.ends_with(mark))
     @text += (if would_join { " " } else { gap }) + token
   }

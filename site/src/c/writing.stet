@@ -3,7 +3,6 @@ import ../rules/field { Field, Shape }
 import ../rules/pair { Pair, Side }
 import ../rules/record { Record }
 import ../rules/samples { Kind }
-import ../rules/source { Source }
 import ../wording { field_name, machine_name }
 import ./members { Question, read_struct }
 import ./paste { is_answered }
@@ -19,7 +18,8 @@ pub fn kept_text(field: Field, record: Record) -> Kept? {
   var tokens = tokens_of("struct s \{{source.code}};")
   found = read_struct(tokens, record.answers, record.machines) catch _ { return none }
   [member] = found.members else return none
-  if member.shapes != field.shapes or not found.questions.all(it => is_answered(it, record.answers)) {
+  if member.shapes != field.shapes
+      or not found.questions.all(it => is_answered(it, record.answers)) {
     return none
   }
 
@@ -32,7 +32,9 @@ pub fn kept_text(field: Field, record: Record) -> Kept? {
   } else {
     tokens[span.name].text = name
     names[0] = name
-    if field.count != member.count { set_count(edit tokens[span.name..span.lengths_end], field.count) }
+    if field.count != member.count {
+      set_count(edit tokens[span.name..span.lengths_end], field.count)
+    }
   }
 
   text = source.above + joined(tokens[span.from..=span.end]) + source.after
@@ -53,7 +55,9 @@ fn set_count(edit tokens: [Token], count: Int) {
   }
 }
 
-pub fn kind_of(field: Field) -> Kind? { Kind.all.first_where(kind => kind.shapes() == field.shapes) }
+pub fn kind_of(field: Field) -> Kind? {
+  Kind.all.first_where(kind => kind.shapes() == field.shapes)
+}
 
 // A field's statement in a type that the page chose, which is `made_up` if no button fits.
 pub fn fresh_code(field: Field, made_up: Str, record: Record) -> Text {
@@ -85,9 +89,8 @@ pub fn with_comments(code: Str, field: Field) -> Text {
 
 // The page's own comment, if it was pasted back, gives numbers that are no longer true.
 fn without_numbers(after: Str) -> Str {
-  (comment, some(rest)) = (after.strip_prefix(" /* size ") else return after).cut_text(" */") else {
-    return after
-  }
+  (comment, some(rest)) =
+    (after.strip_prefix(" /* size ") else return after).cut_text(" */") else return after
 
   if comment.count(", align ") == 2 and comment.contains("; size ") { rest } else { after }
 }

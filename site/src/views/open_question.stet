@@ -3,11 +3,7 @@
 import widgets/dialog
 
 pub view OpenQuestion(on.accept, on.decline) {
-  <dialog.AlertDialog
-    class="confirm"
-    aria-label="Open another record?"
-    on.close={on.decline()}
-  >
+  <dialog.AlertDialog class="confirm" aria-label="Open another record?" on.close={on.decline()}>
     <h2>"Open another record?"</h2>
     <p>"It will replace the one that you've been working on."</p>
     <div class="confirm-buttons">

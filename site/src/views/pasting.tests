@@ -15,9 +15,10 @@ pub fn paste(tab: BrowserTab, text: Str) {
 pub fn asked(tab: BrowserTab) -> List<Text> { tab.texts(css(".reply code")) }
 
 fn boxes_for(name: Str) -> List<Text> {
-  ["Heron", "Wren"].flat_map(
-    machine => ["Size of {name} on {machine}", "Alignment of {name} on {machine}"]
-  )
+  ["Heron", "Wren"].flat_map(machine => [
+    "Size of {name} on {machine}",
+    "Alignment of {name} on {machine}",
+  ])
 }
 
 // `numbers` are the size and alignment on Heron, and then on Wren.

@@ -8,7 +8,8 @@ import ../workspace
 import ./field_boxes { alignments }
 import ./number_box { NumberBox }
 
-// What's in one question's boxes, any of which may be blank. A type has shapes, and an array a length.
+// What's in one question's boxes, any of which may be blank. A type has shapes, and an array a
+// length.
 pub data Reply { key question: Question, shapes: Pair<DraftShape>, length: Count? = none }
 pub data DraftShape { size: ItemSize? = none, alignment: Alignment? = none }
 
@@ -75,17 +76,11 @@ pub view Replies(edit replies: List<Reply>, on.refuse: Bool) {
           }
           :length_of(text) => {
             <code>{text}</code>
-            <label>
-              "Length, on both machines"
-              <NumberBox
-                aria-label="Length {text}"
-                number={reply.length}
-                quantity={:count}
-                on.enter={@replies[i].length = value}
-                on.clear={@replies[i].length = none}
-                on.refuse={on.refuse(value)}
-              />
-            </label>
+            <LengthReply
+              length={edit @replies[i].length}
+              subject={text}
+              on.refuse={on.refuse(value)}
+            />
           }
         }
       </div>
@@ -116,4 +111,18 @@ view ShapeReply(edit shape: DraftShape, subject: Str, side: Side, on.refuse: Boo
       </select>
     </label>
   </div>
+}
+
+view LengthReply(edit length: Count?, subject: Str, on.refuse: Bool) {
+  <label>
+    "Length, on both machines"
+    <NumberBox
+      aria-label="Length {subject}"
+      number={@length}
+      quantity={:count}
+      on.enter={@length = value}
+      on.clear={@length = none}
+      on.refuse={on.refuse(value)}
+    />
+  </label>
 }
