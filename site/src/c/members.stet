@@ -111,7 +111,12 @@ fn Reader.base(edit self, outer: Body) -> Base {
   first = copy @cursor.next()
   if type_words.has(first.text) { return :named(@run_of_words()) }
   if not @cursor.eat_any(["enum", "struct", "union"]) {
-    return :named(meaning_of_typedef(@name("a field or a }")))
+    name = @name("a field or a }")
+    if @cursor.next().line > first.line and @sees_new_statement() {
+      fail Refusal { line: first.line, why: "“{name}” looks like a macro, and macros aren't read." }
+    }
+
+    return :named(meaning_of_typedef(name))
   }
 
   tag = if @cursor.sees("\{") { "" } else { @name("the {first.text}'s name") }
@@ -123,6 +128,14 @@ fn Reader.base(edit self, outer: Body) -> Base {
   if not @cursor.sees("\{") { return :named(:unknown("{first.text} {tag}")) }
   outer.need_room(first.line)
   :inner(@inner(first.text == "union", Set()).1)
+}
+
+// Whether what's next can't be the rest of a field, but could start another or end the body.
+fn Reader.sees_new_statement(self) -> Bool {
+  [first, second, ..] = @cursor.tokens[@cursor.at..] else return false
+  type_words.has(first.text)
+    or first.text is "enum" | "struct" | "union" | "}"
+    or (is_legal_name(first.text) and (second.text == "*" or is_legal_name(second.text)))
 }
 
 // An alignment right after the closing brace is the type's own, so it pads the size too.

@@ -58,6 +58,11 @@ test refused {
   "/* b"                         => "3: This comment is never closed."
 }
 
+test "a macro with no semicolon is refused at its own line" {
+  expect refused("HEADER\n{each("", "int b;", "struct c *b;", "c_t *b;", "}")}")
+    == "3: “HEADER” looks like a macro, and macros aren't read."
+}
+
 test "packing is refused however it's written" {
   line = each("u32 b __packed;", "u32 b __attribute__((packed));", "enum \{ B } __packed b;")
   expect refused(line).starts_with("3: Packing isn't read")
