@@ -93,6 +93,7 @@ view PasteForm() {
         "One C " <code>"struct name \{ … };"</code> " will replace the record's name and fields."
       </p>
     </hgroup>
+    // Tab indents here, so Escape has to be the way out of the box before it closes the dialog.
     <code_view.CodeField
       aria-label="The struct's text"
       language="c"
@@ -101,7 +102,9 @@ view PasteForm() {
       value={edit @entered}
       marks={marks_for(@refusal, @entered)}
       on.input={@refusal = none}
+      on.keydown.escape.prevent={Window.focus("show-fields")}
     />
+    <small class="muted wide-only">"Tab indents, and Escape leaves the box."</small>
     if not @replies.is_empty() {
       <Replies replies={edit @replies} on.refuse={@is_refusing = value}/>
     }
@@ -114,6 +117,7 @@ view PasteForm() {
       <button type="button" on.click={@stage = :closed}>"Cancel"</button>
       // As in "One more field", a box that's refusing mustn't go back to a number that's then used.
       <button
+        id="show-fields"
         class="primary"
         on.mousedown={if @is_refusing { event.prevent_default() }}
         on.click={if @is_refusing { event.prevent_default() }}

@@ -1,7 +1,7 @@
 import test_tabs { css, open_tab, role }
 import ../c/cases { peer, ring, session }
 import ./pasting { answer, answer_peer, answered, asked, paste, show, struct_box }
-import ./reading { offsets, order, sizes }
+import ./reading { declared, offsets, order, sizes }
 
 with test_tabs
 
@@ -154,4 +154,32 @@ test "an answer is taken as written, or refused in words" {
 
   tab.click(show)
   expect sizes(tab) == ["6", "6"]
+}
+
+test "a struct can be pasted with the keyboard alone" {
+  set_time_limit(3m)
+  tab = open_tab("/")
+  tab.press_in("Paste a struct", "enter")
+  expect tab.is_focused(struct_box)
+  tab.paste(struct_box, session)
+  for key in ["escape", "escape"] { tab.press(key) }
+  expect not tab.is_visible(show)
+  for key in ["enter", "escape", "enter"] { tab.press(key) }
+  expect sizes(tab) == ["56", "32"] and tab.is_focused("Paste a struct")
+}
+
+test "the largest struct is shown, saved and given back" {
+  set_time_limit(5m)
+  comment = "\t/* {"A sentence that says what it's for. ".repeat(20)}*/\n"
+  fields = List.filled_by(64, i => {
+    "{comment}\tunion \{\n\t\tu8 a[9999];\n\t\tchar b[__proto__];\n\t} f{i}[9999] __aligned(4096);\n"
+  })
+
+  text = "struct largest \{\n{fields.join("")}};"
+  tab = open_tab("/")
+  paste(tab, text)
+  tab.type("Length __proto__", "9999")
+  tab.click(show)
+  tab.reload()
+  expect sizes(tab) == ["6,398,935,040", "6,398,935,040"] and declared(tab) == text
 }
