@@ -7,6 +7,16 @@ web page with no server, written in Stet, whose pages are experimental.
     stet run --watch    # serves it at http://127.0.0.1:8080
     stet prove          # proves the claims
     stet test           # runs the tests, a few of which need Chromium
+    slow/against_gcc.py # has gcc check the offsets of pasted structs
+
+## Questions for the owner
+
+- **Should an array's length be able to differ between the machines,** as `[BITS_TO_LONGS(128)]` or
+  `[sizeof(long)]` does? A field has one count, so one number is asked, and its box says that it's
+  for both. Such a field is then wrong on one machine, until its sizes are edited.
+- **Should `____cacheline_aligned` follow a later change of line size?** It's read at the paste.
+  After such a change the field keeps its alignment, so it's written afresh until the struct is
+  pasted again or the line size goes back.
 
 ## Using it
 
@@ -29,8 +39,8 @@ reload. Pasted text and answers are part of the record, so they're saved and sha
 ## Pasting a struct
 
 A paste is one `struct name { … };`, with any comments around it. It replaces the record's name and
-fields as one Undo step. Machines and copies stay, fields keep their flames by name, and pins stay as
-far as the leading names are unchanged.
+fields as one Undo step. Machines and copies stay, fields keep their flames by name, and pins stay
+as far as the leading names are unchanged.
 
 | What's read | As |
 |-|-|
@@ -46,34 +56,46 @@ far as the leading names are unchanged.
 | `__aligned(N)` or `____cacheline_aligned` after a field | its alignment, raised to N or to each machine's present line size |
 | A union or a struct with its body | one field, sized by C's rules. A nameless one takes its first member's name |
 
-**It asks** once for each other type's size and alignment on both machines, and for each array length
-that isn't a plain number, before it replaces anything. Your answers come filled in the next time.
+**It asks** once for each other type's size and alignment on both machines, and for each array
+length that isn't a plain number, before it replaces anything. Your answers come filled in the next
+time.
 
-**It refuses** these, and says which line is the first such, and why. The record stays as it was, and
-your text stays in the box.
+**It refuses** these, and says which line is the first such, and why. The record stays as it was,
+and your text stays in the box.
 
 - Bit fields, arrays of no length (`[]` or `[0]`), packing, and `#` lines.
 - A repeated name. A nameless union's or struct's members count as the record's own, as in C.
-- More than 64 fields, a count or an inner body's size over 9,999, and an alignment that isn't a plain
-  power of two up to 4,096.
+- More than 64 fields, a count or an inner body's size over 9,999, and an alignment that isn't a
+  plain power of two up to 4,096.
 - Anything else that isn't understood, such as a macro, another attribute, a function, a typedef, a
   second struct, an empty body, an alignment on the record itself, or a comment that a backslash
   carries on.
+
+A word just after an inner body, as in `} word;`, is the field's name unless it's one of the
+kernel's usual attributes. An alignment there is the type's own, so it pads the size too, as in C.
 
 ## The Declaration
 
 - A pasted field keeps its text exactly. The comments and blank lines above it, and the comment that
   ends its line, move with it. Fields that shared a line get a line each, and the first takes the
-  comments.
-- Renaming a pasted field, or changing its count, changes only that part of its text.
-- A field that was entered by hand, or whose text no longer gives its sizes and alignments, is written
-  afresh after a tab, and keeps its comments. If no button fits, its type is its name plus `_type`,
-  and a comment gives its numbers.
-- If a name is repeated or isn't legal in C, the tab says which to rename, and gives no text.
+  comments. If they shared a body, only the first defines its tag or its enum's constants.
+- Comments before the struct, on its first line or below its last field stay where they are. A field
+  that's removed takes its comments with it.
+- Renaming a pasted field, or changing its count, changes only that part of its text. A new count
+  takes the place of all its lengths, as `[8]` does of `[2][3]`. Renaming a nameless union renames
+  its first member, and giving it a count gives it that name.
+- A field that was entered by hand, or whose text no longer gives its sizes and alignments, is
+  written afresh after a tab, and keeps its comments. If no button fits, its type is its name plus
+  `_type`, and a comment gives its numbers. They come filled in when that line is pasted back.
+- When a field is written afresh, comments from inside its old text go above it, and the page's own
+  earlier comment of numbers goes. A made-up type gets a number, as in `lock_type2`, if another
+  field's text uses its name for other sizes.
+- If a name is repeated or isn't legal in C, the tab says which to rename, and gives no text. That
+  goes for the record's name too. A blank name is written as its stand-in, such as `field_3`.
 
 ## The rules
 
-These are **proved**, for every record, by the claims in site/src/rules:
+These are **proved**, for every record, by the claims in site/src/rules and site/src/c:
 
 - Fields never overlap, and each has all of its bytes inside the record.
 - Each starts on the first free multiple of its alignment. It's aligned in every record of an array,
@@ -86,24 +108,36 @@ These are **proved**, for every record, by the claims in site/src/rules:
 - The byte map has each byte of the record once, in order, as its field's, a hole's or the tail's.
   Each row has the right address, and is put under the right cache line, which is drawn once.
 - Adding, removing or dragging a field keeps the others as they were, in order, and pinned or free.
-  The field lands at the position that was asked for. Pinning changes only how many are pinned.
+  The field lands at the position that was asked for. Each keeps its pasted text and comments.
+  Pinning changes only how many are pinned.
+- Putting a struct's fields in the record keeps the machines and copies, the flames by name, and the
+  pins just as far as the leading names are unchanged. Reading those fields is only tested.
 - The place that's picked for a new field is never among the fixed ones, and no other free place
   makes the two sizes add up to less. A new field never makes a record smaller.
 
-The proofs stop at the values that the rules return. They don't cover what a view passes to a rule or
-draws from its answer, and they don't show that a call never panics.
+The proofs stop at the values that the rules return. They don't cover what a view passes to a rule
+or draws from its answer, and they don't show that a call never panics.
 
 These are **checked at run time**:
 
 - A suggested order leaves the fixed leading fields alone, is never larger on either machine, and
-  has exactly the same fields. It's also as tight as sorting the free fields by either machine's
-  alignments, unless that would make one larger. The search isn't proved. Its answer is checked on
-  every call, by a proved check, and your own order or a sorted one stands in if it fails.
+  has exactly the same fields, with their text. It's also as tight as sorting the free fields by
+  either machine's alignments, unless that would make one larger. The search isn't proved. Its
+  answer is checked on every call, by a proved check, and your own order or a sorted one stands in
+  if it fails.
 - A record has at most 64 fields, each with its own id, and no more pins than fields. That's checked
   when it's edited, loaded or opened from a link.
+- The Declaration pastes back, with the answers that come filled in, as the same names, counts,
+  sizes and alignments in the same order. The page's own reader checks that each time, and no text
+  is given if it fails.
 
 These are **only tested**:
 
+- A pasted struct is refused in words, or shown with every member at C's offsets. Drawn structs are
+  compared with a plain model. slow/against_gcc.py, which the gate doesn't run, compares them and
+  their edited Declarations with gcc for x86-64 and i386.
+- The Declaration has each field's text and comments, once, however the fields are reordered or
+  edited. A struct with each field on its own lines comes back byte for byte.
 - "No order is tighter" is compared with trying every order of six fields, with any number of them
   pinned or none, and with a plain model on ten. If the search runs out of steps, the page says that
   a tighter order may exist.
@@ -148,9 +182,9 @@ These are **only tested**:
 - There are no bit fields or arrays of no length, and a pasted union is one field.
 - Records lie end to end from the start of a page, and none is split between pages. One that's
   larger than a page takes whole pages of its own.
-- "Tighter" goes by the sum of the two sizes. A short patch can leave straddles that more moves would
-  cure, so using a tighter order may bring an offer for fewer straddles. From about 30 free fields,
-  that offer has time for only a move or two, so using it may bring another.
+- "Tighter" goes by the sum of the two sizes. A short patch can leave straddles that more moves
+  would cure, so using a tighter order may bring an offer for fewer straddles. From about 30 free
+  fields, that offer has time for only a move or two, so using it may bring another.
 - Straddles are compared per record, and the two machines count alike, whatever their page sizes. A
   field straddles once, however many lines it touches.
 - While a size, a count or the copies are anything but a whole number within the limits, a sentence
@@ -163,20 +197,22 @@ These are **only tested**:
 - A change in another tab shows up in this one, and clears its Undo. Each tab keeps its own "One
   more field" until it's closed.
 - If the saved record can't be read, the page says so, and shows the first sample, or a record that
-  an earlier version saved. The text is kept in local storage, under a key that's `record` or ends in
-  `record.unread`.
+  an earlier version saved. The text is kept in local storage, under a key that's `record` or ends
+  in `record.unread`.
 
 ## The code
 
 site/src/rules has the rules, with no vars or views. Start at layout.stet and suggestion.stet. A
 suggestion's size comes from search.stet, and its patch from shortest_patch.stet or, for a long
-record, sweep.stet. site/src/workspace.stet has the state, and site/src/views draws it.
+record, sweep.stet. site/src/c reads and writes C, starting at paste.stet and declaration.stet.
+site/src/workspace.stet has the state, and site/src/views draws it.
 
-The page uses Stet's look, icons, sortable, data_table, code_view, undo, dialog, menus, tabs, toasts,
-tooltips, floating and shortcuts. These parts were left:
+The page uses Stet's look, icons, sortable, data_table, code_view, undo, dialog, menus, tabs,
+toasts, tooltips, floating and shortcuts. These parts were left:
 
 - data_table and its grid, for the field editor: its rows are dragged, and sortable can't move a
   table's rows.
+- data_table, for a paste's questions: they're a form, whose rows have different boxes.
 - diff_view, for the suggestion: a diff shows a moved field twice, where one row of names will do.
 - panes: they fill the window, and this page scrolls as a whole.
 - zoomable: long fields are folded, so a map can be read as it is.
