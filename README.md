@@ -11,12 +11,10 @@ web page with no server, written in Stet, whose pages are experimental.
 
 ## Questions for the owner
 
-- **Should an array's length be able to differ between the machines,** as `[BITS_TO_LONGS(128)]` or
-  `[sizeof(long)]` does? A field has one count, so one number is asked, and its box says that it's
-  for both. Such a field is then wrong on one machine, until its sizes are edited.
-- **Should `____cacheline_aligned` follow a later change of line size?** It's read at the paste.
-  After such a change the field keeps its alignment, so it's written afresh until the struct is
-  pasted again or the line size goes back.
+- **Should "Busy fields first" ever offer a larger record?** The brief says that a suggested order is
+  never larger on either machine, and the ticket doesn't lift that. So where every order with the
+  busy fields first is larger, nothing is offered, and the panel says why. With the first sample,
+  that happens once its tighter order has been used.
 
 ## Using it
 
@@ -25,7 +23,7 @@ web page with no server, written in Stet, whose pages are experimental.
 - **One more field** says what a new field would cost at the end, and where it would cost least.
   It names each busy field that would straddle in a larger share of the records.
 - **The suggested order** says which fields to move, and the memory and straddles that would follow.
-  Preview it or use it.
+  Preview it or use it. Tick **Busy fields first** to have those side by side.
 - **The tiles** under a map are the records in one page. A field that's safe in the first record can
   straddle in the third, so click a tile, or use the slider, to map that one.
 - Click a machine's line and page sizes to change them, or to rename the machine.
@@ -35,6 +33,24 @@ web page with no server, written in Stet, whose pages are experimental.
 The record is kept in your browser. There's Undo, a link to share, and text for a commit message.
 The page asks before a sample, a link or a paste replaces your work, since Undo doesn't outlast a
 reload. Pasted text and answers are part of the record, so they're saved and shared with it.
+
+## Busy fields first
+
+While the box is ticked, a suggested order has the busy fields that aren't pinned before all the
+other unpinned fields. It's still never larger on either machine, but it needn't be as tight as the
+one that's suggested with the box clear, or as sorting by alignment.
+
+- If the busy fields aren't first yet, the offer is to put them there, even if that saves no bytes
+  or adds straddles. It's chosen by bytes, then moves, then straddles, and exactly with up to eight
+  free fields.
+- If they're first already, the offer is for a tighter record or for fewer straddles, among such
+  orders alone.
+- If nothing is offered, the panel says why: no such order is tighter, every one is larger, or there
+  were too many to try.
+
+Ticking or clearing the box is one Undo step, and moves no field. The tick is part of the record, so
+it outlasts a reload and a paste, and travels in a link. Samples, old links and old saved records
+have it clear. An empty record has no suggestion's panel, and so no box.
 
 ## Pasting a struct
 
@@ -173,7 +189,14 @@ These are **only tested**:
   records fit in a page, each takes as many pages, or all the copies take as many pages.
 - **Only an array's start is aligned,** as with C's `_Alignas`. A field takes size × count bytes, so
   sixteen u32s that start on a cache line take 64.
-- **The limits** are 64 fields, sizes and counts from 1 to 9,999, and a billion copies.
+
+## Limits
+
+- A record has up to 64 fields, with sizes and counts from 1 to 9,999, and up to a billion copies.
+- An array's length is one number for both machines. So a length such as `[BITS_TO_LONGS(128)]` or
+  `[sizeof(long)]` is wrong on one of them, until the field's sizes are edited.
+- `____cacheline_aligned` is read at the paste. After a change of line size the field keeps its
+  alignment, so it's written afresh until the struct is pasted again or the line size goes back.
 
 ## Where the brief is silent
 
