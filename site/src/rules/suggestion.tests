@@ -275,3 +275,26 @@ test "beside a lock, where one move is enough, at most two are offered" {
 
   expect tried >= 10
 }
+
+// These were recorded before there was a "Busy fields first" box.
+test "with the box clear, drawn records get the very orders that they did before" {
+  set_time_limit(120s)
+  (length, recorded) = each((6, 464347121), (12, 576363582), (24, 994643094), (64, 874106512))
+  var digest = 0
+  for seed in 0..12 {
+    fields = if seed % 3 == 0 { locked_fields(seed, 64) } else { usual_fields(seed, 64) }
+    var record = record_of(fields[..length], fixed: seed % 4)
+
+    // Once the record is tight, the second offer is for fewer straddles.
+    for _ in 0..2 {
+      suggestion = suggest(record)
+      for number in suggestion.fields.map(field => field.id) + [Int(suggestion.is_smallest)] {
+        digest = (digest * 67 + number) % 1_000_000_007
+      }
+
+      record.fields = suggestion.fields
+    }
+  }
+
+  expect digest == recorded
+}
