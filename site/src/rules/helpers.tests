@@ -76,3 +76,12 @@ pub fn made_worse(before: [Field], after: [Field], side: Side, machine: Machine)
   (had, has) = (chances(before, side, machine), chances(after, side, machine))
   has.keys().filter(name => (has.get(name) else 0.0) > (had.get(name) else 0.0))
 }
+
+// Whether, past the pinned fields, a busy one comes just after one that isn't.
+pub fn is_scattered(order: [Field], fixed: Size) -> Bool {
+  for i in fixed + 1..order.size {
+    if order[i].is_busy and not order[i - 1].is_busy { return true }
+  }
+
+  false
+}

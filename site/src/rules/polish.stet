@@ -1,5 +1,6 @@
 // Many orders are equally small. This looks among them for one that makes a shorter patch, or is
 // kinder to the cache. It moves a field at a time, so it may miss the best.
+import ./busy_first { is_in_tiers }
 import ./cache { straddlers }
 import ./field { Field }
 import ./layout { lay_out, record_alignment, round_up }
@@ -28,7 +29,8 @@ pub type Candidate {
   limits: Pair<Int>,
 }
 
-// `start` has to be no larger than the record's own order on either machine.
+// If `start` is larger than the record's own order on a machine, and no move cures that, it's given
+// back at the highest cost.
 pub fn polish(record: Record, start: [Field], aim: Aim) -> Candidate {
   limits = both(side => lay_out(record.fields, side).size)
   var best = Candidate { fields: start, cost: Cost { bytes: Int.max_value() }, aim, limits }
@@ -107,8 +109,9 @@ fn worth_moving(fields: [Field], record: Record, aim: Aim) -> List<Int> {
   positions.sorted_by(position => not found.any(straddler => straddler.index == position))
 }
 
-// Takes this order instead, if it's better and no machine grows.
+// Takes this order instead, if it's better, keeps to the tiers, and no machine grows.
 pub fn Candidate.consider(edit self, take fields: List<Field>, record: Record) {
+  if not is_in_tiers(fields, record) { return }
   sizes = both(side => lay_out(fields, side).size)
   if sizes.left > @limits.left or sizes.right > @limits.right { return }
   (bytes, first) = (sizes.left + sizes.right, @aim.count(fields, record))

@@ -23,6 +23,8 @@ pub data Record is Json {
   copies: Copies,
   answers: Answers = Answers {},
   frame: Frame? = none,
+  // Whether a suggestion has to put the free fields that are busy before the other free ones.
+  is_busy_first: Bool = false,
 } where fixed <= fields.size
 
 pub fn Record.is_full(self) -> Bool { @fields.size == max_fields }

@@ -2,15 +2,18 @@
 // Sorting by alignment isn't enough: the machines may disagree about which field is stricter, and
 // the fixed fields may end anywhere. So this is a depth-first search, which tries the snuggest
 // field first and gives up on any start that can't beat the best order so far.
+import ./busy_first { tier_of }
 import ./field { Alignment, Field }
 import ./layout { lay_out, record_alignment, round_up }
 import ./pair { Pair, Side, both }
 
-// `is_smallest` is false if the search ran out of steps, so that a smaller order may exist.
+// `is_smallest` is false if the search ran out of steps, so that a smaller order may exist. The
+// fields are in their present order if it found none that's better.
 pub data Found { fields: List<Field>, is_smallest: Bool }
 
-// Fields with the same bytes and alignments are interchangeable, so the search picks among groups.
-type Group { fields: List<Field>, placed: Int = 0 }
+// Fields with the same tier, bytes and alignments are interchangeable, so the search picks among
+// groups.
+type Group { fields: List<Field>, tier: Int, placed: Int = 0 }
 
 type Search {
   groups: List<Group>,
@@ -23,15 +26,22 @@ type Search {
   seen: Set<(List<Int>, Int, Int)> = Set(),
 }
 
-pub fn smallest_order(fields: [Field], fixed: Size, max_steps: Int = 3000) -> Found {
+pub fn smallest_order(
+  fields: [Field],
+  fixed: Size,
+  max_steps: Int = 3000,
+  is_busy_first: Bool = false,
+) -> Found {
   limits = both(side => lay_out(fields, side).size)
+  is_allowed = fields[fixed..].is_sorted_by(field => tier_of(field, is_busy_first))
   var search = Search {
-    groups: groups_of(fields[fixed..]),
+    groups: groups_of(fields[fixed..], is_busy_first),
     alignments: both(side => record_alignment(fields, side)),
     limits,
     order: fields[..fixed],
     best: fields,
-    best_sum: limits.left + limits.right,
+    // If the busy fields have yet to be put first, an order needn't save bytes to be better.
+    best_sum: if is_allowed { limits.left + limits.right } else { Int.max_value() },
     steps_left: max_steps,
   }
 
@@ -42,11 +52,12 @@ pub fn smallest_order(fields: [Field], fixed: Size, max_steps: Int = 3000) -> Fo
   Found { fields: search.best, is_smallest: search.steps_left >= 0 }
 }
 
-fn groups_of(fields: [Field]) -> List<Group> {
-  var groups = Map<Pair<(Int, Int)>, Group>()
+fn groups_of(fields: [Field], is_busy_first: Bool) -> List<Group> {
+  var groups = Map<(Int, Pair<(Int, Int)>), Group>()
   for field in fields {
     outline = both(side => (field.bytes(side), Int(field.alignment(side))))
-    groups.get_or_insert(outline, Group { fields: [] }).fields.push(field)
+    tier = tier_of(field, is_busy_first)
+    groups.get_or_insert((tier, outline), Group { fields: [], tier }).fields.push(field)
   }
 
   groups.values()
@@ -78,15 +89,18 @@ fn Search.extend(edit self, ends: Pair<Int>, unplaced: Pair<Int>) {
   }
 }
 
-// The groups that have a field left, by the holes that it would leave, and then strictest first.
+// The groups with a field that may come next, by the holes that it would leave, and then strictest
+// first.
 // A long record has too few steps to take back an early choice. So a field that would run past a
 // good place for the strictest one comes last, or else those would pile up at the end, with nothing
 // left to put between them.
 fn Search.snuggest_first(self, ends: Pair<Int>) -> List<Int> {
-  strictest = @strictest_unplaced()
+  leader = @strictest_in_lowest_tier()
+  strictest = leader.fields[0]
   wasted_now = holes_before(strictest, ends)
   var ranked = List<Rank>()
   for index, group in @groups {
+    if group.tier != leader.tier { continue }
     field = group.fields.get(group.placed) else continue
     holes = holes_before(field, ends)
     wasted_later = holes + holes_before(strictest, ends_after(field, ends))
@@ -107,14 +121,10 @@ fn Search.snuggest_first(self, ends: Pair<Int>) -> List<Int> {
 data Rank { overshoots: Bool, holes: Int, laxness: Int, wasted_later: Int, index: Int }
 Rank is Ordered
 
-fn Search.strictest_unplaced(self) -> read Field {
-  group = @groups.max_by(it => if it.placed < it.fields.size {
-    strictness(it.fields[0])
-  } else {
-    0
-  }) else panic("no field is left")
-
-  group.fields[0]
+// Of the groups that have a field left.
+fn Search.strictest_in_lowest_tier(self) -> read Group {
+  @groups.max_by(it => (it.placed < it.fields.size, -it.tier, strictness(it.fields[0])))
+    else panic("no field is left")
 }
 
 fn strictness(field: Field) -> Int { field.alignment(:left) + field.alignment(:right) }

@@ -2,6 +2,7 @@
 // fewest straddles. It tries every order of one move, then of two, and so on, so it's for few
 // fields.
 import ./budget { Budget }
+import ./busy_first { tier_of }
 import ./field { Field }
 import ./pair { Pair, both }
 import ./record { Record }
@@ -10,6 +11,9 @@ import ./straddle_rates { straddles_per_million }
 
 type Trial {
   free: List<Field>,
+  tiers: List<Int>,
+  // The tier that each place in the order has to be filled from.
+  tiers_by_place: List<Int>,
   budget: Budget,
   steps_left: Int,
   max_moves: Int = 0,
@@ -23,7 +27,16 @@ type Trial {
 // This is none if the steps run out, or if no order is within the budget.
 pub fn shortest_patch(record: Record, budget: Budget, max_steps: Int) -> List<Field>? {
   (pinned, free) = (record.fields[..record.fixed], record.fields[record.fixed..])
-  var trial = Trial { free, budget, steps_left: max_steps, runs: List.filled(free.size, 0) }
+  tiers = free.map(field => tier_of(field, record.is_busy_first))
+  var trial = Trial {
+    free,
+    tiers,
+    tiers_by_place: tiers.sorted(),
+    budget,
+    steps_left: max_steps,
+    runs: List.filled(free.size, 0),
+  }
+
   while trial.finished.is_empty() and trial.max_moves < free.size {
     trial.extend(ends_of(pinned), both(side => free.sum(field => field.bytes(side))))
     if trial.steps_left < 0 { return none }
@@ -49,7 +62,7 @@ fn Trial.extend(edit self, ends: Pair<Int>, unplaced: Pair<Int>) {
   var longest_before = 0
   for next in 0..@free.size {
     longest_before = max(longest_before, @runs[next])
-    if @runs[next] > 0 { continue }
+    if @runs[next] > 0 or @tiers[next] != @tiers_by_place[@order.size] { continue }
     @runs[next] = longest_before + 1
     @order.push(next)
     if moves_at_least(@runs) <= @max_moves {

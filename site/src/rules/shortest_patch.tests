@@ -1,6 +1,6 @@
 import random
 import ./field { Shape }
-import ./helpers { Sketch, expected_straddles, fields_of, usual }
+import ./helpers { Sketch, expected_straddles, fields_of, is_scattered, usual }
 import ./layout { lay_out }
 import ./machine { Machine }
 import ./moves { moved_ids }
@@ -23,8 +23,8 @@ fn for_each_order(edit fields: List<Field>, from: Int, visit: fn([Field])) {
   }
 }
 
-// No allowed order is smaller than the suggestion. If that's tighter than the record, none that's
-// as small takes fewer moves, or as few with fewer straddles.
+// No allowed order is smaller than the suggestion. If that's tighter than the record, or puts the
+// busy fields first, none that's as small takes fewer moves, or as few with fewer straddles.
 fn expect_the_best(record: Record) {
   suggestion = suggest(record)
   (had, has) = (sizes(record.fields), sizes(suggestion.fields))
@@ -32,12 +32,18 @@ fn expect_the_best(record: Record) {
   straddles = expected_straddles(suggestion.fields, record.machines)
   expect suggestion.is_smallest
 
+  // The busy fields may be left scattered only if nothing is offered, since no order is allowed.
+  was_scattered = record.is_busy_first and is_scattered(record.fields, record.fixed)
+  stays_scattered = record.is_busy_first and is_scattered(suggestion.fields, record.fixed)
+  expect not stays_scattered or moves == 0
+
   var fields: List<Field> = record.fields
   for_each_order(edit fields, record.fixed, rival => {
+    if record.is_busy_first and is_scattered(rival, record.fixed) { return }
     (left, right) = sizes(rival)
     if left > had.0 or right > had.1 or left + right > has.0 + has.1 { return }
-    expect left + right == has.0 + has.1
-    if has == had { return }
+    expect left + right == has.0 + has.1 and not stays_scattered
+    if has == had and not was_scattered { return }
     rival_moves = moved_ids(record.fields, rival).size
     expect rival_moves >= moves
 
@@ -46,13 +52,22 @@ fn expect_the_best(record: Record) {
   })
 }
 
+// With the box clear, with it ticked, and with it ticked once the busy fields are first.
+fn expect_the_best_either_way(record: Record) {
+  expect_the_best(record)
+  ticked = Record { ..record, is_busy_first: true }
+  expect_the_best(ticked)
+  gathered = record.fields[record.fixed..].sorted_by(field => not field.is_busy)
+  expect_the_best(Record { ..ticked, fields: record.fields[..record.fixed] + gathered })
+}
+
 test "of the smallest orders, it takes the fewest moves, and then the fewest straddles" (
   sketches: [Sketch; 6],
   machines: Pair<Machine>,
 ) {
   set_time_limit(120s)
   for fixed in 0..=6 {
-    expect_the_best(Record {
+    expect_the_best_either_way(Record {
       ..Sample.blank.record(),
       fields: fields_of(sketches),
       fixed,
@@ -79,7 +94,7 @@ test "that's still so with eight free fields, usual or odd, after any number of 
     }))
   }
 
-  expect_the_best(Record { ..Sample.blank.record(), fields, fixed })
+  expect_the_best_either_way(Record { ..Sample.blank.record(), fields, fixed })
 }
 
 // Small fields, with alignments of up to 2 to the `most_power`.

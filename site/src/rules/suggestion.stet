@@ -1,5 +1,6 @@
 // Suggests a tighter order. The searches only propose one, and a small proved check decides.
 import ./budget { Budget }
+import ./busy_first { in_tiers, is_in_tiers }
 import ./field { Field }
 import ./layout { lay_out }
 import ./pair { Side }
@@ -9,7 +10,9 @@ import ./search { smallest_order }
 import ./shortest_patch { shortest_patch }
 import ./sweep { short_patch }
 
-// `is_smallest` says that no order saves more bytes in all, without growing on one machine.
+// `is_smallest` says that no order saves more bytes in all, without growing on one machine. With
+// the box ticked, only orders with the busy fields first count. So if `fields` doesn't have them
+// first, it says that every such order grows.
 pub data Suggestion { fields: List<Field>, is_smallest: Bool }
 
 // Gives the record's own order if it finds none that's better.
@@ -24,12 +27,29 @@ pub fn suggest(record: Record) -> Suggestion {
   // Taking it never loses, repeats or alters a field.
   claim is_permutation(result.fields, record.fields)
 
-  // It's as tight as the usual advice, which is to sort by alignment, unless that grows a machine.
+  // With the box clear, it's as tight as the usual advice, which is to sort by alignment, unless
+  // that grows a machine.
   claim every side: Side {
-    is_as_tight(result.fields, strictest_first(record, side), record)
+    record.is_busy_first or is_as_tight(result.fields, strictest_first(record, side), record)
+  }
+
+  // With it ticked, any order that's offered has the busy fields first.
+  claim if record.is_busy_first and result.fields != record.fields {
+    has_busy_first(result.fields, record.fixed)
+  }
+
+  // And they aren't left scattered if just moving them up would grow neither machine.
+  claim if record.is_busy_first and is_never_larger(in_tiers(record.fields, record), record) {
+    has_busy_first(result.fields, record.fixed)
   }
 
   vetted(propose(record), record)
+}
+
+spec fn has_busy_first(order: [Field], fixed: Int) -> Bool {
+  every later in fixed..order.size {
+    every earlier in fixed..later { order[earlier].is_busy or not order[later].is_busy }
+  }
 }
 
 spec fn is_as_tight(order: [Field], rival: [Field], record: Record) -> Bool {
@@ -43,15 +63,21 @@ spec fn is_as_tight(order: [Field], rival: [Field], record: Record) -> Bool {
 fn vetted(proposal: Suggestion, record: Record) -> Suggestion {
   var best = Suggestion { fields: record.fields, is_smallest: false }
   if keeps_the_rules(proposal.fields, record) { best = proposal }
-  best.yield_to(strictest_first(record, :left), record)
-  best.yield_to(strictest_first(record, :right), record)
+  best.yield_to(in_tiers(record.fields, record), record)
+  best.yield_to(in_tiers(strictest_first(record, :left), record), record)
+  best.yield_to(in_tiers(strictest_first(record, :right), record), record)
   best
 }
 
 fn Suggestion.yield_to(edit self, rival: [Field], record: Record) {
-  if both_sizes(rival) < both_sizes(@fields) and is_never_larger(rival, record) {
+  if is_never_larger(rival, record) and is_gain(rival, @fields, record) {
     self = Suggestion { fields: rival, is_smallest: false }
   }
+}
+
+// Whether an order that keeps to the tiers saves bytes over `other`, or puts the busy fields first.
+fn is_gain(order: [Field], other: [Field], record: Record) -> Bool {
+  both_sizes(order) < both_sizes(other) or not is_in_tiers(other, record)
 }
 
 // The fixed fields, and then the others by falling alignment on one machine.
@@ -74,15 +100,26 @@ const few_fields = 16
 fn propose(record: Record) -> Suggestion {
   is_exact = record.fields.size - record.fixed <= exact_fields
   found = if is_exact {
-    smallest_order(record.fields, record.fixed, max_steps: Int.max_value())
+    smallest_order(
+      record.fields,
+      record.fixed,
+      max_steps: Int.max_value(),
+      is_busy_first: record.is_busy_first,
+    )
   } else {
-    smallest_order(record.fields, record.fixed)
+    smallest_order(record.fields, record.fixed, is_busy_first: record.is_busy_first)
   }
 
   // Where the search was cut short, the polish may save more bytes, and those come first.
   needs_polish = not found.is_smallest or found.fields == record.fields
   var order = if needs_polish { polished(record, found.fields) } else { found.fields }
-  if both_sizes(order) < both_sizes(record.fields) { order = shortened(record, order) }
+  if not is_never_larger(order, record) {
+    // No way was found to put the busy fields first without growing.
+    order = record.fields
+  } else if is_gain(order, record.fields, record) {
+    order = shortened(record, order)
+  }
+
   Suggestion { fields: order, is_smallest: found.is_smallest }
 }
 
@@ -97,7 +134,7 @@ fn shortened(record: Record, tight: [Field]) -> List<Field> {
 
   // The sweep is made for small holes, and can fail around a lock. So it has two rivals: `tight`,
   // and the record's own order after each single move that saves bytes.
-  var best = polish(record, record.fields, :short_patch)
+  var best = polish(record, in_tiers(record.fields, record), :short_patch)
   best.consider(tight, record)
   if short_patch(record, budget) is some(swept) { best.consider(swept, record) }
   polish(record, best.fields, :short_patch).fields
@@ -105,7 +142,7 @@ fn shortened(record: Record, tight: [Field]) -> List<Field> {
 
 // The better of the record's own order and the search's, once each is polished for fewer straddles.
 fn polished(record: Record, found: [Field]) -> List<Field> {
-  own = polish(record, record.fields, :few_straddles)
+  own = polish(record, in_tiers(record.fields, record), :few_straddles)
   if found == record.fields { return own.fields }
 
   // A few moves from the present order often do as well as the search's thorough shuffle.
@@ -117,6 +154,7 @@ fn keeps_the_rules(order: [Field], record: Record) -> Bool {
   has_same_fields(order, record.fields)
     and order[..record.fixed] == record.fields[..record.fixed]
     and is_never_larger(order, record)
+    and (is_in_tiers(order, record) or order == record.fields)
 }
 
 fn is_never_larger(order: [Field], record: Record) -> Bool {
