@@ -32,7 +32,7 @@ test "a link that was cut short changes nothing, and says so" {
   expect sizes(tab) == ["96", "72"]
 }
 
-// As it was written before a record had pasted text or answers.
+// As it was written before a record had pasted text, answers or a tick for busy fields first.
 const old_record = `{"name":"old","fields":[{"id":4,"name":"a","shapes":{"left":{"size":8,"alignment":8},"right":{"size":4,"alignment":4}},"count":3,"is_busy":true}],"fixed":1,"machines":{"left":{"name":"Heron","line_size":64,"page_size":8192},"right":{"name":"Wren","line_size":32,"page_size":4096}},"copies":7}`
 
 test "an old link or saved record still opens, and has a Declaration" {
@@ -45,4 +45,13 @@ test "an old link or saved record still opens, and has a Declaration" {
   }
 
   expect sizes(tab) == ["24", "12"] and declared(tab) == "struct old \{\n\tvoid *a[3];\n};"
+  expect not tab.is_checked("Busy fields first")
+}
+
+test "an old link clears a box that was ticked" {
+  tab = open_tab("/")
+  tab.click("Busy fields first")
+  tab.visit("/#{codec.base64_url(old_record)}")
+  tab.click("Open it")
+  expect sizes(tab) == ["24", "12"] and not tab.is_checked("Busy fields first")
 }

@@ -100,6 +100,8 @@ pub fn decline_offer() { @offered = none }
 
 pub fn toggle_preview() { @is_previewing = not @is_previewing }
 
+pub fn set_busy_first(is_ticked: Bool) { change(it => it.is_busy_first = is_ticked) }
+
 pub fn take_suggestion() {
   order = copy @suggestion.fields
   change(it => it.fields = order)

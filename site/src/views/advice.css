@@ -16,6 +16,7 @@ header {
 }
 
 h2 { flex: 1 1 18rem }
+label { align-self: start }
 
 .order {
   display: flex;

@@ -1,5 +1,6 @@
 // The suggested order, what it would gain, and the buttons that preview and take it.
 import icons { Icon }
+import ../rules/busy_first { is_in_tiers }
 import ../rules/cache { straddles_in_page }
 import ../rules/field { Field }
 import ../rules/layout { lay_out }
@@ -37,6 +38,14 @@ pub view Advice(record: Record, suggestion: Suggestion) {
         </button>
       }
     </header>
+    <label>
+      <input
+        type="checkbox"
+        checked={record.is_busy_first}
+        on.change={workspace.set_busy_first(checked)}
+      />
+      "Busy fields first"
+    </label>
     if @moved.is_empty() {
       <p class="muted">{why_no_offer(record, suggestion)}</p>
     } else {
@@ -60,9 +69,18 @@ pub view Advice(record: Record, suggestion: Suggestion) {
   </section>
 }
 
+// What a suggestion is looking for, which goes by the box and by where the busy fields are.
+type Goal = tighten | put_busy_first | tighten_with_busy_first
+
+fn goal_of(record: Record) -> Goal {
+  if not record.is_busy_first { return :tighten }
+  if is_in_tiers(record.fields, record) { :tighten_with_busy_first } else { :put_busy_first }
+}
+
 fn headline(record: Record, suggestion: Suggestion, moves: Int) -> Text {
-  if moves == 0 {
-    return if suggestion.is_smallest { "No order is tighter" } else { "No tighter order was found" }
+  if moves == 0 { return no_offer(goal_of(record), suggestion.is_smallest) }
+  if goal_of(record) == :put_busy_first {
+    return "Move {counted(moves, "field")} to put the busy ones first"
   }
 
   is_smaller =
@@ -71,13 +89,26 @@ fn headline(record: Record, suggestion: Suggestion, moves: Int) -> Text {
   "Move {counted(moves, "field")} for {reward}"
 }
 
+table no_offer(goal: Goal, is_certain: Bool) -> Str {
+  :tighten                 | true  => "No order is tighter"
+  :tighten                 | false => "No tighter order was found"
+  :put_busy_first          | true  => "No order with the busy fields first is as small on both machines"
+  :put_busy_first          | false => "No order was found that has the busy fields first and is as small"
+  :tighten_with_busy_first | true  => "No order with the busy fields first is tighter"
+  :tighten_with_busy_first | false => "No tighter order with the busy fields first was found"
+}
+
 fn why_no_offer(record: Record, suggestion: Suggestion) -> Str {
   if record.fields.size - record.fixed < 2 {
-    "It takes two fields that aren't pinned to make another order."
-  } else if suggestion.is_smallest {
-    "With the pinned fields in place, no order shrinks on one machine without growing on the other."
-  } else {
-    cut_short
+    return "It takes two fields that aren't pinned to make another order."
+  }
+
+  match (goal_of(record), suggestion.is_smallest) {
+    (:tighten, true) => "With the pinned fields in place, no order shrinks on one machine without growing on the other."
+    (:tighten_with_busy_first, true) => "With the pinned fields in place and the busy ones next, no order shrinks on one machine without growing on the other."
+    (:tighten | :tighten_with_busy_first, false) => cut_short
+    (:put_busy_first, true) => "With the pinned fields in place, every such order is larger on at least one machine, and a larger one is never suggested."
+    (:put_busy_first, false) => "A larger order is never suggested. There are too many to try them all, so one that's no larger may still exist."
   }
 }
 
