@@ -2,9 +2,13 @@
 // free fields once. Each can stay or be lifted out, and one that would leave a hole can have others
 // dropped in before it. There are too many such patches to try, so only the most promising go on
 // from each field to the next, and the shortest may be missed.
+//
+// To put the busy fields first, it sweeps down those, and then down the others.
 import ./budget { Budget }
+import ./busy_first { tier_of }
 import ./field { Field }
 import ./layout { round_up }
+import ./moves { moved_ids }
 import ./pair { Pair, both }
 import ./record { Record }
 import ./search { ends_of }
@@ -13,6 +17,9 @@ import ./search { ends_of }
 // A patch's work grows as the square of the groups, so with more of them, fewer patches go on.
 const max_width = 64
 const usual_groups = 15
+
+// Each cut between the tiers takes a sweep of its own, and more than this seldom saved a move.
+const max_cuts = 3
 
 // A move is a lift and a drop. Fields are in one group if they leave the same holes wherever they
 // go. A drop only names a group, so it can come before the lift that supplies its field.
@@ -27,17 +34,54 @@ type Patch {
   last_ends: Pair<Int>,
 }
 
+// The fields of one tier. Those in `lifted` have to move, since they're among another tier's.
+data Run { lifted: List<Field> = [], others: List<Field> = [] }
+
 type Sweep {
   budget: Budget,
   group_of: List<Int>,
-  // A field of each group, and how many of that group the sweep has yet to pass.
+  // A field of each group, and how many of that group the sweep has yet to pass in this run.
   examples: List<Field>,
   to_come: List<Int>,
 }
 
 // An order that's within the budget, if it finds one.
 pub fn short_patch(record: Record, budget: Budget) -> List<Field>? {
-  (pinned, free) = (record.fields[..record.fixed], record.fields[record.fixed..])
+  pinned = record.fields[..record.fixed]
+  orders = best_cuts(record).filter_map(runs => swept(pinned, runs, budget))
+  orders.min_by(order => moved_ids(record.fields, order).size)
+}
+
+// In any patch, the unmoved fields of the first tier all lie before some cut, and those of the
+// second after it. This gives the two runs for each of the cuts that force the fewest moves. If the
+// fields keep to their tiers already, there's one cut, which forces none.
+fn best_cuts(record: Record) -> List<List<Run>> {
+  free = record.fields[record.fixed..]
+  tiers = free.map(field => tier_of(field, record.is_busy_first))
+  var cuts = List<List<Run>>()
+  for cut in 0..=free.size {
+    // Moving such a cut along by one would spare that field, and force no other to move.
+    if (cut > 0 and tiers[cut - 1] == 1) or (cut < free.size and tiers[cut] == 0) { continue }
+    var runs = List.filled(2, Run {})
+    for position, field in free {
+      edit run = runs[tiers[position]]
+      if (position < cut) == (tiers[position] == 0) {
+        run.others.push(field)
+      } else {
+        run.lifted.push(field)
+      }
+    }
+
+    cuts.push(runs)
+  }
+
+  cuts.sort_by(runs => runs.sum(run => run.lifted.size))
+  cuts.truncate(max_cuts)
+  cuts
+}
+
+fn swept(pinned: [Field], runs: [Run], budget: Budget) -> List<Field>? {
+  free = runs.flat_map(run => run.lifted + run.others)
   var sweep = Sweep(free, budget)
   width = max_width * usual_groups.pow(2) / max(sweep.examples.size, usual_groups).pow(2)
   ends = ends_of(pinned)
@@ -49,8 +93,13 @@ pub fn short_patch(record: Record, budget: Budget) -> List<Field>? {
     },
   ]
 
-  for position in 0..free.size { patches = sweep.pass(position, patches, width) }
-  pinned + sweep.apply((try sweep.finish(patches, width)).edits, free)
+  var start = 0
+  for run in runs {
+    patches = sweep.go_through(run, start, patches, width)
+    start += run.lifted.size + run.others.size
+  }
+
+  pinned + sweep.apply((try patches.min_by(patch => patch.edits.size)).edits, free)
 }
 
 fn Sweep.new(free: [Field], budget: Budget) -> Sweep {
@@ -62,8 +111,27 @@ fn Sweep.new(free: [Field], budget: Budget) -> Sweep {
     if groups.size > examples.size { examples.push(field) }
   }
 
-  to_come = List.filled_by(examples.size, group => group_of.count(it => it == group))
-  Sweep { budget, group_of, examples, to_come }
+  Sweep { budget, group_of, examples, to_come: List.filled(examples.size, 0) }
+}
+
+// The ways to place all of a run's fields, the first of which is at `start`.
+fn Sweep.go_through(
+  edit self,
+  run: Run,
+  start: Int,
+  take patches: List<Patch>,
+  width: Int,
+) -> List<Patch> {
+  first_other = start + run.lifted.size
+  end = first_other + run.others.size
+  for position in start..first_other {
+    patches = patches.map(patch => lift(patch, position, @group_of[position]))
+  }
+
+  // Only this run's fields are to come, so no other's can be dropped in.
+  for position in first_other..end { @to_come[@group_of[position]] += 1 }
+  for position in first_other..end { patches = @pass(position, patches, width) }
+  @finish(end, patches, width)
 }
 
 // The most promising ways to go on past one field.
@@ -89,15 +157,15 @@ fn Sweep.pass(edit self, position: Int, take patches: List<Patch>, width: Int) -
   most_promising(passed, width)
 }
 
-// Drops the fields that are still in hand at the end, and gives the shortest patch.
-fn Sweep.finish(self, take patches: List<Patch>, width: Int) -> Patch? {
+// Drops the fields that are still in hand at the end of a run.
+fn Sweep.finish(self, end: Int, take patches: List<Patch>, width: Int) -> List<Patch> {
   var finished = List<Patch>()
   while not patches.is_empty() {
     finished.append(patches.filter(patch => patch.in_hand.all(count => count == 0)))
-    patches = most_promising(patches.flat_map(patch => @drops(patch, @group_of.size)), width)
+    patches = most_promising(patches.flat_map(patch => @drops(patch, end)), width)
   }
 
-  finished.min_by(patch => patch.edits.size)
+  finished
 }
 
 // Puts a field of this group next, if there's one to be had and its hole is within the budget.

@@ -1,5 +1,6 @@
 import random
-import ./helpers { expected_straddles, usual }
+import ./busy_first { in_tiers }
+import ./helpers { expected_straddles, is_scattered, usual }
 import ./layout { lay_out }
 import ./moves { moved_ids }
 import ./pair { Side }
@@ -13,8 +14,8 @@ import ./suggestion { suggest }
 // record, and at each field tries leaving it, taking it out, and putting any field before it.
 // Unlike the sweep, it gives up on nothing that could still succeed. A move takes two edits.
 type Model {
-  // Each different pair of bytes, modulo the period, and alignment.
-  outlines: List<Pair<(Int, Int)>>,
+  // Each different pair of bytes, modulo the period, and alignment, and whether it has to lead.
+  outlines: List<(Pair<(Int, Int)>, Bool)>,
   free: List<Int>,
   // The holes that an order may have in all.
   allowed: Set<Pair<Int>>,
@@ -23,8 +24,8 @@ type Model {
 }
 
 // `next` is the first free field that hasn't been left or taken out, and `ends` are modulo the
-// period.
-data Spot { next: Int, ends: Pair<Int>, holes: Pair<Int> }
+// period. `leaders` counts the busy fields that have to be put before any other.
+data Spot { next: Int, ends: Pair<Int>, holes: Pair<Int>, leaders: Int }
 
 fn both_sizes(fields: [Field]) -> Int { Side.all.sum(side => lay_out(fields, side).size) }
 
@@ -32,7 +33,8 @@ fn both_sizes(fields: [Field]) -> Int { Side.all.sum(side => lay_out(fields, sid
 fn can_reach(record: Record, bytes: Int, moves: Int) -> Bool {
   var model = Model { outlines: [], free: [], allowed: Set() }
   for field in record.fields[record.fixed..] {
-    outline = both(side => (field.bytes(side) % period(side), Int(field.alignment(side))))
+    shapes = both(side => (field.bytes(side) % period(side), Int(field.alignment(side))))
+    outline = (shapes, record.is_busy_first and field.is_busy)
     model.outlines.push_unique(outline)
     model.free.push(model.outlines.find(outline) else panic("it was just added"))
   }
@@ -49,7 +51,8 @@ fn can_reach(record: Record, bytes: Int, moves: Int) -> Bool {
   }
 
   var taken_out = List.filled(model.outlines.size, 0)
-  spot = Spot { next: 0, ends: start, holes: both(_ => 0) }
+  leaders = model.free.count(outline => model.outlines[outline].1)
+  spot = Spot { next: 0, ends: start, holes: both(_ => 0), leaders }
   model.can_finish(spot, edit taken_out, 2 * moves)
 }
 
@@ -58,18 +61,22 @@ fn period(side: Side) -> Int {
   if side == :left { 8 } else { 4 }
 }
 
-fn Model.put(self, outline: Int, spot: Spot, next: Int) -> Spot {
-  shapes = @outlines[outline]
+// It's none if that would put a busy field and another out of turn.
+fn Model.put(self, outline: Int, spot: Spot, next: Int) -> Spot? {
+  (shapes, leads) = @outlines[outline]
+  if leads != (spot.leaders > 0) { return none }
   holes = both(side => (-spot.ends.at(side)).floor_mod(shapes.at(side).1))
   Spot {
     next,
     ends: both(side => (spot.ends.at(side) + holes.at(side) + shapes.at(side).0) % period(side)),
     holes: both(side => spot.holes.at(side) + holes.at(side)),
+    leaders: spot.leaders - Int(leads),
   }
 }
 
 // `taken_out` has, for each outline, the fields that were taken out less those that were put in.
-fn Model.can_finish(edit self, spot: Spot, edit taken_out: List<Int>, edits: Int) -> Bool {
+fn Model.can_finish(edit self, reached: Spot?, edit taken_out: List<Int>, edits: Int) -> Bool {
+  spot = reached else return false
   owed = taken_out.sum(count => count.abs())
   if owed > edits or not @has_hope(spot, edits) { return false }
   if spot.next == @free.size and owed == 0 { return true }
@@ -98,7 +105,8 @@ fn Model.can_finish(edit self, spot: Spot, edit taken_out: List<Int>, edits: Int
 }
 
 // The same, if what's put in needn't be what's taken out. That's quick, and rules most starts out.
-fn Model.has_hope(edit self, spot: Spot, edits: Int) -> Bool {
+fn Model.has_hope(edit self, reached: Spot?, edits: Int) -> Bool {
+  spot = reached else return false
   if edits < 0 or not @allowed.has(spot.holes) { return false }
   if spot.next == @free.size { return true }
   if @hopes.get((spot, edits)) is some(known) { return known }
@@ -128,7 +136,11 @@ fn drawn_record(seed: Int, length: Int) -> Record {
 // How many more moves the suggestion takes than it needs to, counted no further than `most`.
 fn extra_moves(record: Record, most: Int) -> Int {
   order = suggest(record).fields
-  if both_sizes(order) == both_sizes(record.fields) { return 0 }
+  if both_sizes(order) == both_sizes(record.fields)
+      and not (record.is_busy_first and is_scattered(record.fields, record.fixed)) {
+    return 0
+  }
+
   moves = moved_ids(record.fields, order).size
   var extra = 0
   while extra < most and can_reach(record, both_sizes(order), moves - extra - 1) { extra += 1 }
@@ -198,4 +210,65 @@ test "where bytes and pointers take turns, the patch is long, but none is shorte
   record = Record { ..Sample.blank.record(), fields }
   expect moved_ids(fields, suggest(record).fields).size <= 28
   expect extra_moves(record, 1) == 0
+}
+
+// From a tenth to a half of the fields are busy.
+fn ticked_record(seed: Int, length: Int) -> Record {
+  var record = Record { ..drawn_record(seed, length), is_busy_first: true }, rng = random.new(seed)
+  for i in 0..length { record.fields[i].is_busy = rng.below(10) <= seed % 5 }
+  record
+}
+
+test "with the box ticked too, the model agrees with the exact search on ten fields" (seed: u16) {
+  record = ticked_record(seed, 10)
+  bytes = both_sizes(suggest(record).fields)
+  exact = shortest_patch(record, Budget(record, bytes), Int.max_value()) else {
+    expect not can_reach(record, bytes, 10)
+    return
+  }
+
+  moves = moved_ids(record.fields, exact).size
+  expect can_reach(record, bytes, moves) and not can_reach(record, bytes, moves - 1)
+}
+
+test "with 9 to 32 fields, the busy ones go first in the fewest bytes, and nearly the fewest moves" {
+  set_time_limit(5m)
+  start = each("as drawn", "busy first", "tightened")
+  var missed = 0
+  for length in 9..=32 {
+    for seed in 0..10 {
+      var record = ticked_record(seed, length)
+      if start == "busy first" { record.fields = in_tiers(record.fields, record) }
+      if start == "tightened" {
+        record.fields = suggest(Record { ..record, is_busy_first: false }).fields
+      }
+
+      order = suggest(record).fields
+      if is_scattered(order, record.fixed) {
+        expect order == record.fields and not can_reach(record, both_sizes(order), length)
+        continue
+      }
+
+      expect not can_reach(record, both_sizes(order) - 1, length)
+      extra = extra_moves(record, 2)
+      expect extra <= 1
+      missed += extra
+    }
+  }
+
+  // That's one in twenty.
+  expect missed <= 12
+}
+
+test "with 64 fields, putting the busy ones first moves few besides those" {
+  set_time_limit(120s)
+  record = ticked_record(each(0..20), 64)
+  suggestion = suggest(record)
+  expect suggestion.is_smallest and not is_scattered(suggestion.fields, record.fixed)
+
+  // The rival moves the busy fields up as they are, and then tightens the record.
+  gathered = Record { ..record, fields: in_tiers(record.fields, record) }
+  expect moved_ids(record.fields, suggestion.fields).size
+    <= moved_ids(record.fields, gathered.fields).size
+      + moved_ids(gathered.fields, suggest(gathered).fields).size
 }
