@@ -1,6 +1,6 @@
 // Suggests a tighter order. The searches only propose one, and a small proved check decides.
 import ./budget { Budget }
-import ./busy_first { in_tiers, is_in_tiers }
+import ./busy_first { has_busy_first, in_tiers, is_in_tiers }
 import ./field { Field }
 import ./layout { lay_out }
 import ./pair { Side }
@@ -46,12 +46,6 @@ pub fn suggest(record: Record) -> Suggestion {
   vetted(propose(record), record)
 }
 
-spec fn has_busy_first(order: [Field], fixed: Int) -> Bool {
-  every later in fixed..order.size {
-    every earlier in fixed..later { order[earlier].is_busy or not order[later].is_busy }
-  }
-}
-
 spec fn is_as_tight(order: [Field], rival: [Field], record: Record) -> Bool {
   lay_out(rival, :left).size > lay_out(record.fields, :left).size
     or lay_out(rival, :right).size > lay_out(record.fields, :right).size
@@ -64,8 +58,8 @@ fn vetted(proposal: Suggestion, record: Record) -> Suggestion {
   var best = Suggestion { fields: record.fields, is_smallest: false }
   if keeps_the_rules(proposal.fields, record) { best = proposal }
   best.yield_to(in_tiers(record.fields, record), record)
-  best.yield_to(in_tiers(strictest_first(record, :left), record), record)
-  best.yield_to(in_tiers(strictest_first(record, :right), record), record)
+  best.yield_to(usual_advice(record, :left), record)
+  best.yield_to(usual_advice(record, :right), record)
   best
 }
 
@@ -78,6 +72,12 @@ fn Suggestion.yield_to(edit self, rival: [Field], record: Record) {
 // Whether an order that keeps to the tiers saves bytes over `other`, or puts the busy fields first.
 fn is_gain(order: [Field], other: [Field], record: Record) -> Bool {
   both_sizes(order) < both_sizes(other) or not is_in_tiers(other, record)
+}
+
+// Sorts by alignment, within each tier.
+fn usual_advice(record: Record, side: Side) -> List<Field> {
+  sorted = strictest_first(record, side)
+  if record.is_busy_first { in_tiers(sorted, record) } else { sorted }
 }
 
 // The fixed fields, and then the others by falling alignment on one machine.
@@ -158,6 +158,10 @@ fn keeps_the_rules(order: [Field], record: Record) -> Bool {
 }
 
 fn is_never_larger(order: [Field], record: Record) -> Bool {
+  claim result == every side: Side {
+    lay_out(order, side).size <= lay_out(record.fields, side).size
+  }
+
   Side.all.all(side => lay_out(order, side).size <= lay_out(record.fields, side).size)
 }
 
