@@ -126,8 +126,9 @@ These are **proved**, for every record, by the claims in site/src/rules and site
 - Adding, removing or dragging a field keeps the others as they were, in order, and pinned or free.
   The field lands at the position that was asked for. Each keeps its pasted text and comments.
   Pinning changes only how many are pinned.
-- Putting a struct's fields in the record keeps the machines and copies, the flames by name, and the
-  pins just as far as the leading names are unchanged. Reading those fields is only tested.
+- Putting a struct's fields in the record keeps the machines, the copies and the tick, the flames by
+  name, and the pins just as far as the leading names are unchanged. Reading those fields is only
+  tested.
 - The place that's picked for a new field is never among the fixed ones, and no other free place
   makes the two sizes add up to less. A new field never makes a record smaller.
 
@@ -137,10 +138,13 @@ or draws from its answer, and they don't show that a call never panics.
 These are **checked at run time**:
 
 - A suggested order leaves the fixed leading fields alone, is never larger on either machine, and
-  has exactly the same fields, with their text. It's also as tight as sorting the free fields by
-  either machine's alignments, unless that would make one larger. The search isn't proved. Its
-  answer is checked on every call, by a proved check, and your own order or a sorted one stands in
-  if it fails.
+  has exactly the same fields, with their text. The search isn't proved. Its answer is checked on
+  every call, by a proved check, and your own order or a sorted one stands in if it fails.
+- With "Busy fields first" clear, that check also has it as tight as sorting the free fields by
+  either machine's alignments, unless that would make one larger.
+- With the box ticked, it lets no order be offered that has an unpinned busy field after an unpinned
+  one that isn't busy. If they aren't first yet, and just moving them up in their present order
+  would make neither machine larger, an offer is made.
 - A record has at most 64 fields, each with its own id, and no more pins than fields. That's checked
   when it's edited, loaded or opened from a link.
 - The Declaration pastes back, with the answers that come filled in, as the same names, counts,
@@ -169,6 +173,12 @@ These are **only tested**:
   one extra move.** Two extra have been seen, rarely, where a few fields repeat. Nothing like that
   holds for a long record with line-aligned locks or odd shapes, whose patch can still move most of
   its fields.
+- With the box ticked and up to eight free fields, the choice by bytes, moves and straddles is
+  compared with trying every order, and so is saying that none is tighter or as small. Of 720 drawn
+  records of 9 to 32 integers, pointers and arrays, all get the fewest bytes, **at least 95% get the
+  fewest moves, and the rest one more.** In a long record with line-aligned locks, the search can run
+  out of steps before it finds an order that's as small, and the page then says that one may exist.
+- With the box clear, drawn records get the very orders that they did before there was a box.
 - Choosing among equally small places for a new field, and among orders for fewer straddles. The
   fields that are marked to move are compared with every other choice, on eight fields.
 - Which busy fields a new field or order would make straddle more often.
@@ -227,8 +237,9 @@ These are **only tested**:
 
 site/src/rules has the rules, with no vars or views. Start at layout.stet and suggestion.stet. A
 suggestion's size comes from search.stet, and its patch from shortest_patch.stet or, for a long
-record, sweep.stet. site/src/c reads and writes C, starting at paste.stet and declaration.stet.
-site/src/workspace.stet has the state, and site/src/views draws it.
+record, sweep.stet. busy_first.stet says which orders the box allows them. site/src/c reads and
+writes C, starting at paste.stet and declaration.stet. site/src/workspace.stet has the state, and
+site/src/views draws it.
 
 The page uses Stet's look, icons, sortable, data_table, code_view, undo, dialog, menus, tabs,
 toasts, tooltips, floating and shortcuts. These parts were left:
