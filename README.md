@@ -117,39 +117,42 @@ These are **proved**, for every record, by the claims in site/src/rules and site
 - Each starts on the first free multiple of its alignment. It's aligned in every record of an array,
   and not just the first.
 - Fields plus padding equal the total size exactly.
-- The records that are counted in a page fit in it, and one more wouldn't. The memory for all the
-  copies is the fewest whole pages that hold them, and a smaller record never takes more.
-- In a given record, a field is said to straddle just when its first and last bytes are in different
-  cache lines. The counts of busy fields that straddle in a page are exact.
-- The byte map has each byte of the record once, in order, as its field's, a hole's or the tail's.
-  Each row has the right address, and is put under the right cache line, which is drawn once.
-- Adding, removing or dragging a field keeps the others as they were, in order, and pinned or free.
-  The field lands at the position that was asked for. Each keeps its pasted text and comments.
-  Pinning changes only how many are pinned.
-- Putting a struct's fields in the record keeps the machines, the copies and the tick, the flames by
-  name, and the pins just as far as the leading names are unchanged. Reading those fields is only
-  tested.
-- The place that's picked for a new field is never among the fixed ones, and no other free place
-  makes the two sizes add up to less. A new field never makes a record smaller.
+- The number of records per page is the most that fit. The memory for all the copies is the fewest
+  whole pages that hold them, if a page holds only whole records or part of one large one. A smaller
+  record never takes more.
+- A field is said to straddle just when its first and last bytes are in different cache lines. For
+  each busy field, the number of a page's records in which it straddles is exact. Whether one order
+  has fewer straddles than another is only tested.
+- The byte map shows each byte of the record once, in order, as part of the right field, hole or
+  tail padding. Each row has the right address and is in the right cache line, which is drawn once.
+- Adding, removing or dragging a field leaves the others as they were: in order, pinned or free, and
+  with their pasted text and comments. The field lands where it was put. Pinning changes only how
+  many are pinned.
+- A paste keeps the machines, the copies and the "Busy fields first" box. A field is busy just if
+  one of that name was, and pins stay as far as the leading names are unchanged. Reading the C is
+  only tested.
+- "One more field" never picks a place among the pinned fields, and no other free place makes the
+  two machines' sizes add up to less. A new field never makes a record smaller.
 
-The proofs stop at the values that the rules return. They don't cover what a view passes to a rule
-or draws from its answer, and they don't show that a call never panics.
+The proofs cover the calculations. They don't show that the page gives them the right input, or
+draws their answers rightly, or that they never panic.
 
 These are **checked at run time**:
 
 - A suggested order leaves the fixed leading fields alone, is never larger on either machine, and
   has exactly the same fields, with their text. The search isn't proved. Its answer is checked on
   every call, by a proved check, and your own order or a sorted one stands in if it fails.
-- With "Busy fields first" clear, that check also has it as tight as sorting the free fields by
-  either machine's alignments, unless that would make one larger.
-- With the box ticked, it lets no order be offered that has an unpinned busy field after an unpinned
-  one that isn't busy. If they aren't first yet, and just moving them up in their present order
-  would make neither machine larger, an offer is made.
+- With "Busy fields first" clear, its two sizes add up to no more than if the free fields were
+  sorted by either machine's alignments, unless sorting would make the record larger on one machine.
+- With the box ticked, an offered order has the unpinned busy fields before the other unpinned ones.
+  If they aren't first yet, there's always an offer where just moving them up, in their present
+  order, would make the record larger on neither machine.
 - A record has at most 64 fields, each with its own id, and no more pins than fields. That's checked
   when it's edited, loaded or opened from a link.
 - The Declaration pastes back, with the answers that come filled in, as the same names, counts,
   sizes and alignments in the same order. The page's own reader checks that each time, and no text
-  is given if it fails.
+  is given if it fails. It doesn't check that the text compiles, as when a field has moved above the
+  one that defines its type.
 
 These are **only tested**:
 
