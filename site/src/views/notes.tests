@@ -1,0 +1,52 @@
+// The notes above the Declaration.
+import test_tabs { BrowserTab, css, open_tab, role }
+import ./pasting { answer, paste }
+import ./reading { declared, sizes }
+
+with test_tabs
+
+fn notes(tab: BrowserTab) -> List<Text> {
+  tab.click(role(:tab, "Declaration"))
+  tab.texts(css(".declaration .alert"))
+}
+
+test "a signed field that's widened stays signed, and is named until it's put back" {
+  set_time_limit(3m)
+  tab = open_tab("/")
+  paste(tab, "struct t \{ u8 a; s16 delta; };")
+  expect notes(tab) == []
+  tab.type("Name of delta", "step")
+  expect notes(tab) == []
+  tab.type("Name of step", "delta")
+  expect notes(tab) == []
+
+  answer(tab, "delta", "4 4 4 4")
+  expect declared(tab) == "struct t \{\n\tu8 a;\n\ts32 delta;\n};"
+  expect notes(tab) == ["The page replaced the type of “delta”, so check it."]
+  expect tab.bounding_box(css(".declaration .alert")).y
+    < tab.bounding_box(css(".declaration button")).y
+
+  answer(tab, "delta", "2 2 2 2")
+  expect declared(tab) == "struct t \{\n\tu8 a;\n\ts16 delta;\n};" and notes(tab) == []
+}
+
+test "every field whose type was replaced is named, signed or not" {
+  set_time_limit(3m)
+  tab = open_tab("/")
+  paste(tab, "struct t \{ int err; s32 off[2]; unsigned int len; int *p; long n; u8 z; };")
+  answer(tab, "err", "8 8 8 4")
+  answer(tab, "off", "8 8 4 4")
+  answer(tab, "len", "8 8 8 4")
+  answer(tab, "p", "4 4 4 4")
+  answer(tab, "n", "2 2 2 2")
+  text = declared(tab)
+  expect text
+    == "struct t \{\n\ts64 err;\n\tlong off[2];\n\tu64 len;\n\tu32 p;\n\ts16 n;\n\tu8 z;\n};"
+  expect notes(tab)
+    == ["The page replaced the types of “err”, “off”, “len”, “p” and “n”, so check them."]
+  expect sizes(tab) == ["40", "32"]
+
+  paste(tab, text)
+  tab.click("Open it")
+  expect sizes(tab) == ["40", "32"] and notes(tab) == []
+}
