@@ -10,8 +10,9 @@ import ./tokens { joined, tokens_of }
 import ./words { is_legal_name }
 import ./writing { Kept, fresh_code, kept_text, kind_of, with_comments }
 
-// Only a link or a saved record that was edited by hand should be `damaged`.
-pub type Declaration = text(Text) | rename(sentences: List<Text>) | damaged
+// `notes` say what she has to check or mend in the text. Only a link or a saved record that was
+// edited by hand should be `damaged`.
+pub type Declaration = text(code: Text, notes: List<Text>) | rename(sentences: List<Text>) | damaged
 
 // A type that's named for a field that no button fits. `code` is that field's statement.
 data MadeUp { name: Text, shapes: Pair<Shape>, code: Text }
@@ -19,12 +20,12 @@ data MadeUp { name: Text, shapes: Pair<Shape>, code: Text }
 data Draft { text: Text, names: List<Text>, made_up: List<MadeUp> }
 
 pub fn declaration(record: Record, order: [Field]) -> Declaration {
-  claim if result is :text(text) { pastes_back(text, record, order) }
+  claim if result is :text(text, _) { pastes_back(text, record, order) }
 
   draft = draft_of(record, order)
   sentences = renamings(record_name(record), draft.names)
   if not sentences.is_empty() { return :rename(sentences) }
-  if pastes_back(draft.text, record, order) { :text(draft.text) } else { :damaged }
+  if pastes_back(draft.text, record, order) { :text(draft.text, []) } else { :damaged }
 }
 
 // With the answers that come filled in, the text gives just these fields, in this order.

@@ -10,7 +10,7 @@ fn over(record: Record, text: Str) -> Record {
 
 fn text_of(record: Record) -> Text {
   match declaration(record, record.fields) {
-    :text(text) => text
+    :text(text, _) => text
     :rename(sentences) => sentences.join(" ")
     :damaged => "damaged"
   }
@@ -71,6 +71,64 @@ test "a field that's written afresh keeps every comment" {
     == "\n  // a\n\t/* b */\n\t// c\n\t/* d */\n\tu16 x;  /* size matters */"
   expect after(" u8 x[N]; // e", it => it.shapes.left.size = 3)
     == "\tx_type x[6]; /* size 3, align 1 on Heron; size 1, align 1 on Wren */ // e"
+}
+
+const signed_types: [Str] = [
+  "s8", "s16", "s32", "s64", "__s8", "__s16", "__s32", "__s64", "int8_t", "int16_t", "int32_t",
+  "int64_t", "signed char", "char signed", "signed", "short", "short int", "int", "signed int",
+  "long", "long int", "long long", "long signed long", "const int", "volatile s16 const",
+]
+
+const other_types: [Str] = [
+  "u8", "__u16", "uint32_t", "__le64", "__be16", "char", "unsigned char", "bool", "unsigned",
+  "short unsigned", "int unsigned", "unsigned long", "long long unsigned", "size_t", "atomic_t",
+  "enum e", "a_type", "union \{ int i; }", "struct \{ s64 i; }",
+]
+
+test "whichever button fits, a field is written afresh as signed just if it was pasted so" {
+  words = each(signed_types + other_types)
+  for declarator in ["x", "x[2]", "*x", "*x[2]", "(*x)(int)"] {
+    is_signed = signed_types.has(words) and not declarator.contains("*")
+    fresh: [Str] = if is_signed {
+      ["s8 ", "s16 ", "s32 ", "s64 ", "long "]
+    } else {
+      ["u8 ", "u16 ", "u32 ", "u64 ", "void *"]
+    }
+
+    // No button fits the field as it's pasted, so each of them changes it.
+    for i, kind in Kind.all {
+      expect after(" {words} {declarator} __aligned(16);", it => it.shapes = kind.shapes())
+        == "\t{fresh[i]}x{if declarator.ends_with("[2]") { "[2]" } else { "" }};"
+    }
+  }
+}
+
+test "a signed field that no button fits gets a made-up type" {
+  expect after(" int x;", it => it.shapes.left.size = 3)
+    == "\tx_type x; /* size 3, align 4 on Heron; size 4, align 4 on Wren */"
+}
+
+test "a field keeps its own sign, whatever shared its line" {
+  var record = over(Sample.blank.record(), "struct s \{ int *a, b; enum \{ X } c, d; };")
+  for edit field in record.fields { field.shapes = Kind.u16.shapes() }
+  expect text_of(record) == "struct s \{\n\tu16 a;\n\ts16 b;\n\tu16 c;\n\tu16 d;\n};"
+}
+
+// The names that the notes give, for these lines as they're pasted.
+fn noted(lines: Str) -> Text {
+  record = over(Sample.blank.record(), "struct s \{ {lines} };")
+  :text(_, notes) = declaration(record, record.fields) else panic("there's no Declaration")
+  names = record.fields.map(field => field.name)
+  names.filter(name => notes.any(note => note.contains("“{name}”"))).join(" ")
+}
+
+// A later field of a shared body gets a copy of it, which is another type to C, or else an int.
+test noted {
+  "struct stats \{ u64 n; } rx, tx, *last;" => "tx last"
+  "union \{ u8 n; } a, b;"                  => "b"
+  "enum \{ X, Y } a, b;"                    => "b"
+  "enum e \{ X, Y } a, b;"                  => ""
+  "int a, *b; struct s *c, *d;"             => ""
 }
 
 test "a line-aligned field is written afresh while a machine has another line size" {

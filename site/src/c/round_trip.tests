@@ -17,7 +17,7 @@ fn over(record: Record, text: Str) -> Record {
 }
 
 fn text_of(record: Record) -> Text {
-  :text(text) = declaration(record, record.fields) else panic("there's no Declaration")
+  :text(text, _) = declaration(record, record.fields) else panic("there's no Declaration")
   text
 }
 
@@ -93,6 +93,24 @@ test "after any edits, the Declaration has every comment and pastes back" (seed:
     for number in 1..=drawn.comments { expect text.count("<{number}>") == 1 }
     expect_to_paste_back(record)
     record = over(record, text)
+  }
+}
+
+test "a pasted field is named in a note just if the Declaration no longer has its text" (
+  seed: Int,
+) {
+  var record = over(answered_record(), drawn_struct(seed, true).text), rng = random.new(seed)
+  record.insert(0, Field { id: record.unused_id(), name: "by_hand", shapes: Kind.u16.shapes() })
+  if rng.chance(0.5) { record.machines.right.line_size = 64 }
+  for edit field in record.fields {
+    if rng.chance(0.2) { field.shapes = Kind.all[rng.below(5)].shapes() }
+    if rng.chance(0.1) { field.shapes.left.size = 3 }
+  }
+
+  :text(text, notes) = declaration(record, record.fields) else panic("there's no Declaration")
+  for field in record.fields {
+    is_lost = field.source is some(source) and not text.contains(source.code)
+    expect notes.any(note => note.contains("“{field.name}”")) == is_lost
   }
 }
 

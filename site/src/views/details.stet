@@ -68,12 +68,15 @@ pub view Details(record: Record, order: [Field]) {
 view Declaration(record: Record, order: [Field]) {
   <div class="declaration">
     match declaration(record, order) {
-      :text(text) => <code_view.Code
-        text={text}
-        language="c"
-        title="struct {record_name(record)}"
-        line_numbers={false}
-      />
+      :text(text, notes) => {
+        for note in notes { <p class="alert warning">{note}</p> }
+        <code_view.Code
+          text={text}
+          language="c"
+          title="struct {record_name(record)}"
+          line_numbers={false}
+        />
+      }
       :rename(sentences) => for sentence in sentences { <p class="alert warning">{sentence}</p> }
       :damaged => <p class="alert warning">
         "The text that's kept with this record doesn't match its fields. Paste the struct again."
