@@ -103,6 +103,13 @@ kernel's usual attributes. An alignment there is the type's own, so it pads the 
 - A field that was entered by hand, or whose text no longer gives its sizes and alignments, is
   written afresh after a tab, and keeps its comments. If no button fits, its type is its name plus
   `_type`, and a comment gives its numbers. They come filled in when that line is pasted back.
+- A field that was pasted as a signed integer is written afresh as `s8`, `s16`, `s32` or `s64`, or
+  as `long` where the pointer button fits. Signed means `s32`, `__s32`, `int32_t` and their like,
+  `signed char`, and `short`, `int`, `long` or `long long` without `unsigned`.
+- A note above the text names every pasted field whose type the page has replaced. That's each one
+  that's written afresh, and the later fields of a shared body, as `tx` in `struct { … } rx, tx;`.
+  Those get a copy of the body, which C takes for another type, or `int` for an enum with no tag.
+  Copying gives only the C, and never a note.
 - When a field is written afresh, comments from inside its old text go above it, and the page's own
   earlier comment of numbers goes. A made-up type gets a number, as in `lock_type2`, if another
   field's text uses its name for other sizes.

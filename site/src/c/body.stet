@@ -17,6 +17,7 @@ pub data Member {
   count: Count = 1,
   span: Span,
   inner_names: List<Text> = [],
+  is_signed: Bool = false,
 }
 
 pub fn Member.names(self) -> List<Text> {

@@ -219,7 +219,7 @@ fn Reader.declarator(edit self, base: Base, body: Body, from: Int, type_end: Int
   }
 
   span = Span { from, type_end, declarator, name: name_at, lengths_end, end: @cursor.at }
-  Member { name, shapes, count, span }
+  Member { name, shapes, count, span, is_signed: base is :named(:signed(_)) and not is_pointer }
 }
 
 // Passes any stars and qualifiers, and says whether there was a star.
@@ -248,7 +248,7 @@ fn Reader.refuse_bit_field(self) {
 fn Reader.shapes_of(edit self, base: Base, line: Int) -> Pair<Shape> {
   match base {
     :inner(shapes) => shapes
-    :named(:usual(kind)) => kind.shapes()
+    :named(:usual(kind) | :signed(kind)) => kind.shapes()
     :named(:void) => fail Refusal { line, why: "A field can't be void." }
     :named(:unknown(name)) => {
       _ = @questions.add(:shapes_of(name))

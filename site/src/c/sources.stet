@@ -32,7 +32,8 @@ pub fn sources_of(tokens: [Token], members: [Member]) -> (Frame, List<Source>) {
     var code = indent + (gap.lead else "").trim_start()
     if not is_first { code += type_again(tokens[span.from..=span.type_end]) }
     code += tokens[start].text + joined(tokens[start + 1..span.end]) + tokens[span.end].space + ";"
-    sources.push(Source { above: gap.above, code, after: "" })
+    is_retyped = not is_first and loses_its_type(tokens[span.from..span.type_end])
+    sources.push(Source { above: gap.above, code, after: "", is_retyped })
 
     if i == 0 or gap.lead is not none or tokens[start].line < tokens[span.end].line {
       first_on_line = i
@@ -67,6 +68,13 @@ fn type_again(tokens: [Token]) -> Text {
   // Tabs that line the names up are kept.
   space = tokens[tokens.size - 1].space
   text.trim() + if space.is_blank() and space != "" and not space.has('\n') { space } else { " " }
+}
+
+// Of the types with a body, `type_again` can only give an enum with a tag as the same type. To C, a
+// copy of a struct's or union's body is another.
+fn loses_its_type(tokens: [Token]) -> Bool {
+  brace = tokens.find_where(token => token.text == "\{") else return false
+  brace < 2 or tokens[brace - 2].text != "enum"
 }
 
 fn without_comments(space: Str) -> Text {

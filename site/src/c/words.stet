@@ -38,20 +38,22 @@ pub fn is_legal_name(name: Str) -> Bool {
     and not reserved.has(name)
 }
 
-// A type that's `unknown` has to be asked about.
-pub type Meaning = usual(Kind) | unknown(name: Text) | void
+// A `signed` integer takes the room of its usual kind. A type that's `unknown` has to be asked
+// about.
+pub type Meaning = usual(Kind) | signed(Kind) | unknown(name: Text) | void
 
 // What a run of `type_words` means, in any order. It's none if C has no such type.
 pub fn meaning_of_words(words: [Str]) -> Meaning? {
   unsigned = words.filter(word => word is not "signed" | "unsigned")
   signs = words.size - unsigned.size
   if signs > 1 { return none }
+  is_signed = not words.has("unsigned")
   match unsigned.sorted().join(" ") {
-    "char" => :usual(:u8)
-    "short" | "int short" => :usual(:u16)
-    "int" | "" => :usual(:u32)
-    "long" | "int long" => :usual(:pointer)
-    "long long" | "int long long" => :usual(:u64)
+    "char" => integer(:u8, words.has("signed"))
+    "short" | "int short" => integer(:u16, is_signed)
+    "int" | "" => integer(:u32, is_signed)
+    "long" | "int long" => integer(:pointer, is_signed)
+    "long long" | "int long long" => integer(:u64, is_signed)
     "__int128" => :unknown("__int128")
     _ if signs > 0 => none
     "bool" | "_Bool" => :usual(:u8)
@@ -62,12 +64,16 @@ pub fn meaning_of_words(words: [Str]) -> Meaning? {
   }
 }
 
+fn integer(kind: Kind, is_signed: Bool) -> Meaning {
+  if is_signed { :signed(kind) } else { :usual(kind) }
+}
+
 pub fn meaning_of_typedef(name: Str) -> Meaning {
   if name == "atomic_t" { return :usual(:u32) }
   if name == "size_t" { return :usual(:pointer) }
   for (bits, kind) in [(8, Kind.u8), (16, Kind.u16), (32, Kind.u32), (64, Kind.u64)] {
-    if ["u", "s", "__u", "__s", "__le", "__be"].any(prefix => name == "{prefix}{bits}")
-        or ["uint", "int"].any(prefix => name == "{prefix}{bits}_t") {
+    if ["s{bits}", "__s{bits}", "int{bits}_t"].has(name) { return :signed(kind) }
+    if ["u{bits}", "__u{bits}", "__le{bits}", "__be{bits}", "uint{bits}_t"].has(name) {
       return :usual(kind)
     }
   }

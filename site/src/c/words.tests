@@ -30,7 +30,8 @@ test is_legal_name {
 fn meaning(words: Str) -> Meaning? { meaning_of_words(words.words().list()) }
 
 test meaning {
-  "signed char"            => :usual(:u8)
+  "signed char"            => :signed(:u8)
+  "char"                   => :usual(:u8)
   "bool"                   => :usual(:u8)
   "short unsigned int"     => :usual(:u16)
   "unsigned"               => :usual(:u32)
@@ -45,12 +46,12 @@ test meaning {
 }
 
 test meaning_of_typedef {
-  "s8"         => :usual(:u8)
+  "s8"         => :signed(:u8)
   "__be16"     => :usual(:u16)
   "atomic_t"   => :usual(:u32)
   "uint32_t"   => :usual(:u32)
   "__le64"     => :usual(:u64)
-  "int64_t"    => :usual(:u64)
+  "int64_t"    => :signed(:u64)
   "size_t"     => :usual(:pointer)
   "u24"        => :unknown("u24")
   "atomic64_t" => :unknown("atomic64_t")

@@ -3,8 +3,9 @@ import ../rules/field { Field, Shape }
 import ../rules/pair { Pair, Side }
 import ../rules/record { Record }
 import ../rules/samples { Kind }
+import ../rules/source { Source }
 import ../wording { field_name, machine_name }
-import ./members { Question, read_struct }
+import ./members { Question, Struct, read_struct }
 import ./paste { is_answered }
 import ./tokens { Token, comments_in, joined, tokens_of }
 
@@ -15,8 +16,7 @@ pub data Kept { text: Text, names: List<Text>, questions: List<Question> }
 // answers and line sizes, no longer gives the field's sizes and alignments.
 pub fn kept_text(field: Field, record: Record) -> Kept? {
   source = try field.source
-  var tokens = tokens_of("struct s \{{source.code}};")
-  found = read_struct(tokens, record.answers, record.machines) catch _ { return none }
+  found = try read_alone(source, record)
   [member] = found.members else return none
   if member.shapes != field.shapes
       or not found.questions.all(it => is_answered(it, record.answers)) {
@@ -24,7 +24,7 @@ pub fn kept_text(field: Field, record: Record) -> Kept? {
   }
 
   (name, span) = (field_name(field), member.span)
-  var names = member.names()
+  var tokens = tokens_alone(source), names = member.names()
   if field.count > 1 and not member.inner_names.is_empty() {
     // An array of unions needs a name of its own.
     tokens[span.end - 1].text += " {name}[{field.count}]"
@@ -40,6 +40,13 @@ pub fn kept_text(field: Field, record: Record) -> Kept? {
   text = source.above + joined(tokens[span.from..=span.end]) + source.after
   Kept { text, names, questions: found.questions }
 }
+
+// Reads a field's text as if it were a struct's only member.
+fn read_alone(source: Source, record: Record) -> Struct? {
+  read_struct(tokens_alone(source), record.answers, record.machines) catch _ { none }
+}
+
+fn tokens_alone(source: Source) -> List<Token> { tokens_of("struct s \{{source.code}};") }
 
 // `tokens` are a name and its lengths. One number takes their place, and any comments there stay.
 fn set_count(edit tokens: [Token], count: Int) {
@@ -62,11 +69,30 @@ pub fn kind_of(field: Field) -> Kind? {
 // A field's statement in a type that the page chose, which is `made_up` if no button fits.
 pub fn fresh_code(field: Field, made_up: Str, record: Record) -> Text {
   declarator = field_name(field) + if field.count > 1 { "[{field.count}]" } else { "" }
-  match kind_of(field) {
-    some(:pointer) => "void *{declarator};"
-    some(kind) => "{kind.name} {declarator};"
-    none => "{made_up} {declarator}; {numbers_comment(field.shapes, record)}"
-  }
+  kind = kind_of(field)
+    else return "{made_up} {declarator}; {numbers_comment(field.shapes, record)}"
+
+  "{type_for(kind, was_pasted_signed(field, record))}{declarator};"
+}
+
+table type_for(kind: Kind, is_signed: Bool) -> Str {
+  :u8      | false => "u8 "
+  :u16     | false => "u16 "
+  :u32     | false => "u32 "
+  :u64     | false => "u64 "
+  :pointer | false => "void *"
+  :u8      | true  => "s8 "
+  :u16     | true  => "s16 "
+  :u32     | true  => "s32 "
+  :u64     | true  => "s64 "
+  :pointer | true  => "long "
+}
+
+// The int that stands in for a shared enum isn't what she pasted.
+fn was_pasted_signed(field: Field, record: Record) -> Bool {
+  source = field.source else return false
+  found = read_alone(source, record) else return false
+  found.members.any(member => member.is_signed) and not source.is_retyped
 }
 
 fn numbers_comment(shapes: Pair<Shape>, record: Record) -> Text {
