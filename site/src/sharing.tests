@@ -1,5 +1,6 @@
-import test_tabs { open_tab }
+import test_tabs { BrowserTab, open_tab }
 import ./rules/samples { Sample }
+import ./views/pasting { answer, answered, paste, show }
 import ./views/reading { declared, order, sizes }
 
 with test_tabs
@@ -30,6 +31,51 @@ test "a link that was cut short changes nothing, and says so" {
   tab = open_tab("/#{fragment_for(Sample.packet_queue.record()).first_bytes(200)}")
   expect tab.is_visible("That link is damaged, so its record wasn't opened.")
   expect sizes(tab) == ["96", "72"]
+}
+
+const secret = "struct t \{ struct unreleased_chip c; u8 k[SECRET_LEN]; };"
+
+fn paste_secret(tab: BrowserTab) {
+  paste(tab, secret)
+  answer(tab, "struct unreleased_chip", "16 8 8 4")
+  tab.type("Length SECRET_LEN", "5")
+  tab.click(show)
+}
+
+fn expect_secret_filled_in(tab: BrowserTab) {
+  paste(tab, secret)
+  expect answered(tab, "struct unreleased_chip") == "16 8 8 4"
+  expect tab.value("Length SECRET_LEN") == "5"
+}
+
+fn copied_fragment(tab: BrowserTab) -> Text {
+  tab.click("Copy link")
+  link = tab.copied() else panic("nothing was copied")
+  link.cut('#').1 else panic("no fragment")
+}
+
+fn decoded(fragment: Str) -> Text {
+  (codec.from_base64(fragment) else panic("it isn't base64")).utf8_lossy()
+}
+
+test "a link has no answer from a field that's gone, though this browser still does" {
+  set_time_limit(3m)
+  tab = open_tab("/")
+  paste_secret(tab)
+  friend = open_tab("/#{copied_fragment(tab)}", browser: "friend")
+  expect sizes(friend) == ["24", "16"] and declared(friend) == declared(tab)
+
+  tab.click("Remove k")
+  without_k = decoded(copied_fragment(tab))
+  expect without_k.contains("unreleased_chip") and not without_k.contains("SECRET_LEN")
+
+  paste(tab, "struct p \{ u8 a; };")
+  tab.click("Open it")
+  other = decoded(copied_fragment(tab))
+  expect not other.contains("unreleased_chip") and not other.contains("SECRET_LEN")
+
+  tab.reload()
+  expect_secret_filled_in(tab)
 }
 
 // As it was written before a record had pasted text, answers or a tick for busy fields first.
