@@ -1,5 +1,9 @@
+import random
 import test_tabs { BrowserTab, open_tab }
-import ./rules/samples { Sample }
+import ./c/declaration { declaration }
+import ./c/drawn { answered_record, drawn_struct }
+import ./c/paste as reader { pasted, questions_in }
+import ./rules/samples { Kind, Sample }
 import ./views/pasting { answer, answered, paste, show }
 import ./views/reading { declared, order, sizes }
 
@@ -76,6 +80,39 @@ test "a link has no answer from a field that's gone, though this browser still d
 
   tab.reload()
   expect_secret_filled_in(tab)
+}
+
+// A drawn struct, pasted over a record with answers to spare, and then edited.
+fn drawn_record(seed: Int) -> Record {
+  known = answered_record()
+  var record = pasted(drawn_struct(seed, false).text, known.answers, known) else panic("it asks")
+  var rng = random.new(seed)
+  for field in copy record.fields {
+    if rng.chance(0.3) and record.fields.size > 1 { record.remove(field.id) }
+  }
+
+  for edit field in record.fields {
+    if rng.chance(0.2) { field.count = 7 }
+    if rng.chance(0.2) { field.shapes = Kind.u16.shapes() }
+    if rng.chance(0.1) { field.shapes.left.size = 3 }
+  }
+
+  record
+}
+
+test "a link has just the answers that its fields' text asks for, and lacks nothing else" (
+  seed: Int,
+) {
+  record = drawn_record(seed)
+  shared = record_in(fragment_for(record)) else panic("the link is damaged")
+  text = record.fields.map(field => field.source?.code else "").join("\n")
+  asked = questions_in("struct s \{ {text} };", record)
+  expect shared.answers.types
+    == record.answers.types.filter((name, _) => asked.has(:shapes_of(name)))
+  expect shared.answers.lengths
+    == record.answers.lengths.filter((name, _) => asked.has(:length_of(name)))
+  expect Record { ..shared, answers: record.answers } == record
+  expect declaration(shared, shared.fields) == declaration(record, record.fields)
 }
 
 // As it was written before a record had pasted text, answers or a tick for busy fields first.
