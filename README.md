@@ -32,7 +32,11 @@ web page with no server, written in Stet, whose pages are experimental.
 
 The record is kept in your browser. There's Undo, a link to share, and text for a commit message.
 The page asks before a sample, a link or a paste replaces your work, since Undo doesn't outlast a
-reload. Pasted text and answers are part of the record, so they're saved and shared with it.
+reload.
+
+A link has each present field's text as it was pasted, even if the field has been edited since, and
+only the answers that this text asks for. Your other answers stay in your browser, and still come
+filled in after you open a link, unless it has its own for the same names.
 
 ## Busy fields first
 

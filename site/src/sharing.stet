@@ -4,10 +4,13 @@ import codec
 import json
 import router
 import widgets/toasts
+import ./c/link_answers { with_asked_answers, with_own_answers }
 import ./rules/record { Record }
 import ./workspace
 
-fn fragment_for(record: Record) -> Text { codec.base64_url(json.encode(record)) }
+fn fragment_for(record: Record) -> Text {
+  codec.base64_url(json.encode(with_asked_answers(record)))
+}
 
 fn record_in(fragment: Str) -> Record? {
   json.try_decode<Record>(try (try codec.from_base64(fragment)).utf8())
@@ -30,7 +33,7 @@ task read_link {
 
   if router.fragment().is_empty() { return }
   if record_in(router.fragment()) is some(shared) {
-    workspace.open(shared)
+    workspace.open(with_own_answers(shared, workspace.record.answers))
   } else {
     toasts.show("That link is damaged, so its record wasn't opened.", kind: :error)
   }

@@ -82,6 +82,30 @@ test "a link has no answer from a field that's gone, though this browser still d
   expect_secret_filled_in(tab)
 }
 
+test "opening her own link asks nothing, and loses none of the answers that it left out" {
+  set_time_limit(3m)
+  tab = open_tab("/")
+  paste_secret(tab)
+  paste(tab, "struct p \{ u8 a; };")
+  tab.click("Open it")
+  tab.visit("/#{copied_fragment(tab)}")
+  expect not tab.is_visible("Open it")
+  expect_secret_filled_in(tab)
+}
+
+test "a link's own answers come before this browser's" {
+  set_time_limit(3m)
+  (tab, friend) = (open_tab("/"), open_tab("/", browser: "friend"))
+  paste_secret(tab)
+  paste(friend, secret)
+  answer(friend, "struct unreleased_chip", "1 1 1 1")
+  friend.type("Length SECRET_LEN", "9")
+  friend.click(show)
+  friend.visit("/#{copied_fragment(tab)}")
+  friend.click("Open it")
+  expect sizes(friend) == ["24", "16"] and declared(friend) == declared(tab)
+}
+
 // A drawn struct, pasted over a record with answers to spare, and then edited.
 fn drawn_record(seed: Int) -> Record {
   known = answered_record()

@@ -41,6 +41,12 @@ pub fn kept_text(field: Field, record: Record) -> Kept? {
   Kept { text, names, questions: found.questions }
 }
 
+// What a field's pasted text asks, even while the field is written afresh.
+pub fn questions_of(field: Field, record: Record) -> List<Question> {
+  source = field.source else return []
+  read_alone(source, record)?.questions else []
+}
+
 // Reads a field's text as if it were a struct's only member.
 fn read_alone(source: Source, record: Record) -> Struct? {
   read_struct(tokens_alone(source), record.answers, record.machines) catch _ { none }
