@@ -113,7 +113,11 @@ kernel's usual attributes. An alignment there is the type's own, so it pads the 
 - A note above the text names every pasted field whose type the page has replaced. That's each one
   that's written afresh, and the later fields of a shared body, as `tx` in `struct { … } rx, tx;`.
   Those get a copy of the body, which C takes for another type, or `int` for an enum with no tag.
-  Copying gives only the C, and never a note.
+- Where a field needs a struct, union, enum or enum constant that a later field's text defines, a
+  note names both, and says that the definition has to move up. So it does if the field that defined
+  it has been written afresh. A pointer to a struct or union needs no definition. The text is still
+  given, and a suggestion pays no heed to definitions.
+- Copying gives only the C, and never a note.
 - When a field is written afresh, comments from inside its old text go above it, and the page's own
   earlier comment of numbers goes. A made-up type gets a number, as in `lock_type2`, if another
   field's text uses its name for other sizes.

@@ -5,6 +5,7 @@ import ../rules/pair { Pair }
 import ../rules/record { Record }
 import ../wording { field_name, record_name }
 import ./members { read_struct }
+import ./notes { notes_on }
 import ./paste { is_answered }
 import ./tokens { joined, tokens_of }
 import ./words { is_legal_name }
@@ -17,8 +18,7 @@ pub type Declaration = text(code: Text, notes: List<Text>) | rename(sentences: L
 // A type that's named for a field that no button fits. `code` is that field's statement.
 data MadeUp { name: Text, shapes: Pair<Shape>, code: Text }
 
-// `retyped` names the pasted fields that no longer have their own type.
-data Draft { text: Text, names: List<Text>, made_up: List<MadeUp>, retyped: List<Text> }
+data Draft { text: Text, names: List<Text>, made_up: List<MadeUp>, kept: List<Kept?> }
 
 pub fn declaration(record: Record, order: [Field]) -> Declaration {
   claim if result is :text(text, _) { pastes_back(text, record, order) }
@@ -27,7 +27,7 @@ pub fn declaration(record: Record, order: [Field]) -> Declaration {
   sentences = renamings(record_name(record), draft.names)
   if not sentences.is_empty() { return :rename(sentences) }
   if not pastes_back(draft.text, record, order) { return :damaged }
-  :text(draft.text, notes_on_types(draft.retyped))
+  :text(draft.text, notes_on(order, draft.kept))
 }
 
 // With the answers that come filled in, the text gives just these fields, in this order.
@@ -53,12 +53,8 @@ pub fn answers_for(text: Str, record: Record) -> Answers {
 
 fn draft_of(record: Record, order: [Field]) -> Draft {
   kept = order.map(field => kept_text(field, record))
-  var draft = Draft { text: "{opening_of(record)}\n", names: [], made_up: [], retyped: [] }
+  var draft = Draft { text: "{opening_of(record)}\n", names: [], made_up: [], kept }
   for i, field in order {
-    if field.source is some(source) and (kept[i] is none or source.is_retyped) {
-      draft.retyped.push(field_name(field))
-    }
-
     if kept[i] is some(own) {
       draft.text += "{own.text}\n"
       draft.names.extend(own.names)
@@ -94,17 +90,6 @@ fn made_up_name(field: Field, kept: [Kept?], answers: Answers) -> Text {
   }
 
   name
-}
-
-fn notes_on_types(retyped: [Text]) -> List<Text> {
-  quoted = retyped.map(name => "“{name}”")
-  last = quoted.last() else return []
-  if quoted.size == 1 {
-    return ["The page replaced the type of {last}, so check it."]
-  }
-
-  others = quoted[..quoted.size - 1].join(", ")
-  ["The page replaced the types of {others} and {last}, so check them."]
 }
 
 fn renamings(title: Str, names: [Text]) -> List<Text> {

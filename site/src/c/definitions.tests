@@ -123,6 +123,17 @@ test "a definition that went with a replaced type is pointed out, if it's still 
   ]
 }
 
+test "text from a link that was tampered with can't break the notes" (marks: List<u8>) {
+  words = ["\{", "}", "(", ")", "[", "]", ",", ";", "*", "struct", "enum", "a", "/*", "0"]
+  var record = pasted_alone("u8 a;")
+  if edit record.fields[0].source is some(source) {
+    source.code = marks.map(mark => words[mark % 14]).join(" ")
+  }
+
+  record.fields[0].shapes.left.size = 3
+  expect notes_of(record) == ["The page replaced the type of “a”, so check it."]
+}
+
 // For slow/against_gcc.py: a reordered Declaration, and then its notes.
 fn for_gcc(seed: Int) -> List<Text> {
   record = reordered(seed)
