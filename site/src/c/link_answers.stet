@@ -13,6 +13,7 @@ pub fn with_asked_answers(record: Record) -> Record {
     result.answers.types.get(name)
       == if asks(record, :shapes_of(name)) { record.answers.types.get(name) } else { none }
   }
+
   claim every text: Text {
     result.answers.lengths.get(text)
       == if asks(record, :length_of(text)) { record.answers.lengths.get(text) } else { none }

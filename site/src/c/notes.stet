@@ -25,7 +25,8 @@ fn on_replaced_types(order: [Field], kept: [Kept?]) -> List<Text> {
 }
 
 fn on_definitions(order: [Field], kept: [Kept?]) -> List<Text> {
-  usages = List.filled_by(order.size, i => usage_of(kept[i]?.text else (order[i].source?.code else "")))
+  usages =
+    List.filled_by(order.size, i => usage_of(kept[i]?.text else (order[i].source?.code else "")))
   var notes = List<Text>()
   for i, field in order {
     if kept[i] is none { continue }

@@ -75,8 +75,8 @@ pub fn kind_of(field: Field) -> Kind? {
 // A field's statement in a type that the page chose, which is `made_up` if no button fits.
 pub fn fresh_code(field: Field, made_up: Str, record: Record) -> Text {
   declarator = field_name(field) + if field.count > 1 { "[{field.count}]" } else { "" }
-  kind = kind_of(field)
-    else return "{made_up} {declarator}; {numbers_comment(field.shapes, record)}"
+  kind =
+    kind_of(field) else return "{made_up} {declarator}; {numbers_comment(field.shapes, record)}"
 
   "{type_for(kind, was_pasted_signed(field, record))}{declarator};"
 }
