@@ -188,15 +188,22 @@ These are **only tested**:
 - With more, the patch comes close on integers, pointers and arrays of them. A slow model finds the
   fewest moves for drawn records, with pins and without. Of 320 with 9 to 40 fields, **at least 98%
   get the fewest moves, and the rest one more.** Of 96 with 41 to 64 fields, **none takes more than
-  one extra move.** Two extra have been seen, rarely, where a few fields repeat. Nothing like that
-  holds for a long record with line-aligned locks or odd shapes, whose patch can still move most of
-  its fields.
+  one extra move.** Two extra have been seen, rarely, where a few fields repeat.
+- It also comes close if one to three of those fields are line-aligned, as locks are. Of over 200
+  drawn records with 9 to 32 fields, **at least 95% get the fewest moves, and the rest one more.** So
+  it is with the busy fields first, up to 24 fields. Of over 90 with 33 to 64 fields, **at least 60%
+  get the fewest, 85% are within one, and all are within four.** Those are floors, since the model
+  can't finish every long record, and any doubt counts against the page. In one trial against a far
+  wider search, 91% of 2,730 records did as well and 99% were within one move, but two were 7 and 10
+  moves longer. Nothing like that holds for a long record with odd shapes or more than three free
+  locks, whose patch can still move most of its fields.
 - With the box ticked and up to eight free fields, the choice by bytes, moves and straddles is
   compared with trying every order, and so is saying that none is tighter or as small. Of 720 drawn
   records of 9 to 32 integers, pointers and arrays, all get the fewest bytes, **at least 95% get the
   fewest moves, and the rest one more.** In a long record with line-aligned locks, the search can run
   out of steps before it finds an order that's as small, and the page then says that one may exist.
-- With the box clear, drawn records get the very orders that they did before there was a box.
+- With the box clear, a fixed set of drawn records gets the very orders that it did before there was
+  a box. Drawn records with locks take no more bytes in all than before their patches were shortened.
 - Choosing among equally small places for a new field, and among orders for fewer straddles. The
   fields that are marked to move are compared with every other choice, on eight fields.
 - Which busy fields a new field or order would make straddle more often.
@@ -255,7 +262,7 @@ These are **only tested**:
 
 site/src/rules has the rules, with no vars or views. Start at layout.stet and suggestion.stet. A
 suggestion's size comes from search.stet, and its patch from shortest_patch.stet or, for a long
-record, sweep.stet. busy_first.stet says which orders the box allows them. site/src/c reads and
+record, sweep.stet, which goes by sweep_weights.stet. busy_first.stet says which orders the box allows them. site/src/c reads and
 writes C, starting at paste.stet and declaration.stet. site/src/workspace.stet has the state, and
 site/src/views draws it.
 

@@ -21,3 +21,12 @@ pub fn Budget.allows(self, ends: Pair<Int>) -> Bool {
   right = round_up(ends.right, @alignments.right)
   left <= @limits.left and right <= @limits.right and left + right <= @bytes
 }
+
+// The padding that each machine could take on top of `ends`, if the other took none.
+pub fn Budget.spare_after(self, ends: Pair<Int>) -> Pair<Int> {
+  least = both(side => round_up(ends.at(side), @alignments.at(side)))
+  both(side => {
+    most = min(@limits.at(side), least.at(side) + @bytes - least.left - least.right)
+    most - most % @alignments.at(side) - ends.at(side)
+  })
+}

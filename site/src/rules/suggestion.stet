@@ -3,12 +3,13 @@ import ./budget { Budget }
 import ./busy_first { has_busy_first, in_tiers, is_in_tiers }
 import ./field { Field }
 import ./layout { lay_out }
+import ./moves { moved_ids }
 import ./pair { Side }
 import ./polish { polish }
 import ./record { Record }
 import ./search { smallest_order }
 import ./shortest_patch { shortest_patch }
-import ./sweep { short_patch }
+import ./sweep { short_patch, short_patch_around_locks }
 
 // `is_smallest` says that no order saves more bytes in all, without growing on one machine. With
 // the box ticked, only orders with the busy fields first count. So if `fields` doesn't have them
@@ -117,14 +118,14 @@ fn propose(record: Record) -> Suggestion {
     // No way was found to put the busy fields first without growing.
     order = record.fields
   } else if is_gain(order, record.fields, record) {
-    order = shortened(record, order)
+    order = shortened(record, order, found.is_smallest)
   }
 
   Suggestion { fields: order, is_smallest: found.is_smallest }
 }
 
 // An order that's at least as small as `tight`, in as few moves as can be found.
-fn shortened(record: Record, tight: [Field]) -> List<Field> {
+fn shortened(record: Record, tight: [Field], is_smallest: Bool) -> List<Field> {
   budget = Budget(record, both_sizes(tight))
   free = record.fields.size - record.fixed
   max_steps = if free <= exact_fields { Int.max_value() } else { 10_000 }
@@ -132,8 +133,26 @@ fn shortened(record: Record, tight: [Field]) -> List<Field> {
     return exact
   }
 
-  // The sweep is made for small holes, and can fail around a lock. So it has two rivals: `tight`,
-  // and the record's own order after each single move that saves bytes.
+  if is_smallest {
+    return shortened_around_locks(record, tight) else with_small_holes_closed(record, tight)
+  }
+
+  // Closing the small holes may save bytes that the search missed, and those come first.
+  closed = with_small_holes_closed(record, tight)
+  shortened_around_locks(record, closed) else closed
+}
+
+// An order that's as small as `rival`, in fewer moves.
+fn shortened_around_locks(record: Record, rival: [Field]) -> List<Field>? {
+  moves = moved_ids(record.fields, rival).size
+  swept = try short_patch_around_locks(record, Budget(record, both_sizes(rival)), moves - 1)
+  polish(record, swept, :short_patch).fields
+}
+
+// The sweep for small holes can fail around a lock. So it has two rivals: `tight`, and the record's
+// own order after each single move that saves bytes.
+fn with_small_holes_closed(record: Record, tight: [Field]) -> List<Field> {
+  budget = Budget(record, both_sizes(tight))
   var best = polish(record, in_tiers(record.fields, record), :short_patch)
   best.consider(tight, record)
   if short_patch(record, budget) is some(swept) { best.consider(swept, record) }
