@@ -69,9 +69,47 @@ def check_first_sample(picture):
     picture.expect(all(map(is_readable, picture.find("h1, h1 *"))), "the title isn't whole")
 
 
+# The marks that mean one thing. They must look alike, and unlike the others.
+MEANINGS = {
+    "a field": ".piece.tinted:not(.straddling), .tile:not(.split)",
+    "waste": f".piece.padding, .spare, {LEGEND} .wasted",
+    "a straddle": f".piece.straddling, .tile.split, {LEGEND} .split",
+}
+
+
+def check_whole_page(picture):
+    # Whatever has no words in it can only be seen by its edges, apart from a row's dotted handle.
+    for shape in picture.find(".piece, .strip, main :is(span, button)[class]:empty:not(.sortable-handle)"):
+        picture.expect(shape["width"] <= 6 or shape["edge"] > 0.3, f"{shape['name']} has no edges")
+
+    for element in picture.find(":is(header, main) :not(option, .sr-only)"):
+        picture.expect(is_readable(element), f"{element['name']} can't be read")
+
+    marks = [(meaning, mark) for meaning, selector in MEANINGS.items() for mark in picture.find(selector)]
+    examples = dict(marks)
+    for meaning, mark in marks:
+        for other, example in examples.items():
+            is_right = look_alike(mark, example) if other == meaning else differ_plainly(mark, example)
+            picture.expect(is_right, f"{mark['name']} is {meaning}, and is wrong beside the mark for {other}")
+
+
+def press(tab, selector, label):
+    tab.wait_for(selector)
+    tab.run("""(selector, label) => [...document.querySelectorAll(selector)]
+      .find(it => (it.ariaLabel ?? it.textContent).startsWith(label)).click()""", selector, label)
+
+
 with open_tab() as tab:
     tab.wait_for(".tile")
     for scheme in ["light", "dark"]:
         check_first_sample(Picture(tab, "The first sample", scheme))
 
-sys.exit("\n".join(faults) or None)
+    for sample, button in [("A connection", "Record 2 on Wren"), ("A queue", "Preview"), ("A frame", "Record 1")]:
+        press(tab, "button", "Start from")
+        press(tab, "[role=menuitem]", sample)
+        press(tab, "button", button)
+        for scheme in ["light", "dark"]:
+            for width in [1400, 390]:
+                check_whole_page(Picture(tab, f"{sample}, {button}, {width} wide", scheme, width))
+
+sys.exit("\n".join(dict.fromkeys(faults)) or None)

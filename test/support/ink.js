@@ -21,7 +21,15 @@ async (png, selector) => {
   }
 
   const sides = box => [box.left, box.top, box.right, box.bottom].map(Math.round);
-  return [...document.querySelectorAll(selector)].filter(it => it.checkVisibility()).map(element => {
+
+  // On a phone, some of the table is scrolled out of sight.
+  function isShown(element) {
+    const frame = element.closest("table")?.parentElement ?? document.body;
+    return element.checkVisibility()
+      && element.getBoundingClientRect().right <= frame.getBoundingClientRect().right;
+  }
+
+  return [...document.querySelectorAll(selector)].filter(isShown).map(element => {
     const [l, t, r, b] = sides(element.getBoundingClientRect());
     const words = [...element.childNodes].filter(it => it instanceof Text && it.data.trim()).map(node => {
       const range = new Range();
