@@ -29,6 +29,8 @@ web page with no server, written in Stet, whose pages are experimental.
 - Click a machine's line and page sizes to change them, or to rename the machine.
 - **Paste a struct** reads a record from C, and the **Declaration** tab gives it back, in the order
   that's shown.
+- In high contrast, a field is an outline, wasted bytes are hatched, and a field or a tile that
+  straddles is filled. The chosen tile has a ring.
 
 The record is kept in your browser. There's Undo, a link to share, and text for a commit message.
 The page asks before a sample, a link or a paste replaces your work, since Undo doesn't outlast a
@@ -210,7 +212,8 @@ These are **only tested**:
 - What's typed in a number's box is either taken as written or refused in words. Each kind of box is
   tried in Chromium, with its limits and with drawn keys.
 - All that the page draws, and editing, Undo, saving and links. Page tests read the figures back and
-  compare them with answers that were worked out by hand.
+  compare them with answers that were worked out by hand. test/forced_colors.py reads the pixels in
+  Chromium's emulation of high contrast, light and dark.
 
 ## What the owner decided
 

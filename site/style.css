@@ -16,6 +16,17 @@
   --straddle: light-dark(#d11f2f, #ff6b72);
 }
 
+/* Forced colors take away backgrounds and shadows. So there, each mark is drawn in the person's own
+   colors: a field is an outline, waste is hatched, and a straddle is filled. */
+@media (forced-colors: active) {
+  :root {
+    --waste-ink: CanvasText;
+    --waste-ground: Canvas;
+    --waste: repeating-linear-gradient(135deg, CanvasText 0 1.5px, Canvas 1.5px 4.25px);
+    --straddle: Highlight;
+  }
+}
+
 html, body { background: var(--paper) }
 
 /* A box that gets the focus is scrolled clear of the summary bar. */

@@ -35,3 +35,11 @@ main, .editor, .results, .machines {
 @media (min-width: 56rem) {
   main { grid-template-columns: 31rem minmax(0, 1fr) }
 }
+
+@media (forced-colors: active) {
+  /* Otherwise its word stays black, even on a black ground. */
+  mark {
+    background: none;
+    color: CanvasText;
+  }
+}

@@ -23,3 +23,15 @@ li {
 
 .wasted { background: var(--waste) }
 .split { box-shadow: inset 0 0 0 2px var(--straddle) }
+
+@media (forced-colors: active) {
+  .swatch {
+    forced-color-adjust: none;
+    border: 1px solid CanvasText;
+  }
+
+  .split {
+    background: var(--straddle);
+    box-shadow: none;
+  }
+}

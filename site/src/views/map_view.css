@@ -89,3 +89,19 @@
 }
 
 .lit { outline: 2px solid var(--foreground) }
+
+@media (forced-colors: active) {
+  .piece {
+    forced-color-adjust: none;
+    border: 1px solid CanvasText;
+    outline-color: CanvasText;
+    background-color: Canvas;
+    color: CanvasText;
+  }
+
+  .straddling {
+    background-color: var(--straddle);
+    box-shadow: none;
+    color: HighlightText;
+  }
+}

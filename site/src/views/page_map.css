@@ -50,3 +50,17 @@
 }
 
 .straddlers b { font-family: var(--mono) }
+
+@media (forced-colors: active) {
+  /* The chosen tile's ring needs clear ground on both sides, since it's in the tiles' own ink. */
+  .tiles { gap: 5px }
+  .tile:hover, .tile.shown { outline-color: CanvasText; outline-offset: 1px }
+
+  .tile, .spare {
+    forced-color-adjust: none;
+    border: 1px solid CanvasText;
+  }
+
+  .tile { background: Canvas }
+  .tile.split { background: var(--straddle) }
+}

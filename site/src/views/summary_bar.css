@@ -27,3 +27,15 @@ p { margin: 0 0 0.2rem }
 @media (min-width: 76rem), print {
   .summary-bar { display: none }
 }
+
+@media (forced-colors: active) {
+  .strip {
+    forced-color-adjust: none;
+    border: 1px solid CanvasText;
+  }
+
+  .strip .tinted {
+    background: Canvas;
+    box-shadow: inset 0 0 0 1px CanvasText;
+  }
+}
