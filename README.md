@@ -6,15 +6,8 @@ web page with no server, written in Stet, whose pages are experimental.
 
     stet run --watch    # serves it at http://127.0.0.1:8080
     stet prove          # proves the claims
-    stet test           # runs the tests, a few of which need Chromium
-    slow/against_gcc.py # has gcc check the offsets of pasted structs
-
-## Questions for the owner
-
-- **Should "Busy fields first" ever offer a larger record?** The brief says that a suggested order is
-  never larger on either machine, and the ticket doesn't lift that. So where every order with the
-  busy fields first is larger, nothing is offered, and the panel says why. With the first sample,
-  that happens once its tighter order has been used.
+    stet test --scripts # runs the tests, a few of which need Chromium
+    slow/against_gcc.py # has gcc check the offsets of pasted structs, and the notes
 
 ## Using it
 
@@ -148,6 +141,9 @@ These are **proved**, for every record, by the claims in site/src/rules and site
 - A paste keeps the machines, the copies and the "Busy fields first" box. A field is busy just if
   one of that name was, and pins stay as far as the leading names are unchanged. Reading the C is
   only tested.
+- The record that's put in a link has each answer that the reader says its fields' text asks for, and
+  no other, and is otherwise unchanged. Reading that text, and that the link opens with the same
+  Declaration, are only tested.
 - "One more field" never picks a place among the pinned fields, and no other free place makes the
   two machines' sizes add up to less. A new field never makes a record smaller.
 
@@ -168,8 +164,7 @@ These are **checked at run time**:
   when it's edited, loaded or opened from a link.
 - The Declaration pastes back, with the answers that come filled in, as the same names, counts,
   sizes and alignments in the same order. The page's own reader checks that each time, and no text
-  is given if it fails. It doesn't check that the text compiles, as when a field has moved above the
-  one that defines its type.
+  is given if it fails. It doesn't check that the text compiles.
 
 These are **only tested**:
 
@@ -178,6 +173,9 @@ These are **only tested**:
   their edited Declarations with gcc for x86-64 and i386.
 - The Declaration has each field's text and comments, once, however the fields are reordered or
   edited. A struct with each field on its own lines comes back byte for byte.
+- A field keeps its sign, for each spelling and button. In drawn structs, a note names just the
+  fields that have lost their text. In drawn orders of 34 fields that define and use types, the notes
+  name just the definitions that come too late, and slow/against_gcc.py has gcc agree.
 - "No order is tighter" is compared with trying every order of six fields, with any number of them
   pinned or none, and with a plain model on ten. If the search runs out of steps, the page says that
   a tighter order may exist.
@@ -222,6 +220,9 @@ These are **only tested**:
   eight free fields that choice is exact, and with more it may miss the fewest of either. Where no
   smaller order is found, it looks for fewer straddles, and then for fewer moves. Either way, it
   names the fields that would straddle more often.
+- **"Busy fields first" never offers a larger record.** Where every order with the busy fields first
+  is larger on a machine, nothing is offered, and the panel says why. With the first sample, that
+  happens once its tighter order has been used.
 - **An order that frees no memory is still offered,** since it makes room for the next field. After
   "frees 0 B", and after a new field's "+0 B", the page gives the first reason that's true: as many
   records fit in a page, each takes as many pages, or all the copies take as many pages.
@@ -235,6 +236,9 @@ These are **only tested**:
   `[sizeof(long)]` is wrong on one of them, until the field's sizes are edited.
 - `____cacheline_aligned` is read at the paste. After a change of line size the field keeps its
   alignment, so it's written afresh until the struct is pasted again or the line size goes back.
+- The notes know only the present fields' text. So there's none for a definition that went with a
+  removed field, or that's needed through a macro. In a record that was pasted before there were
+  notes, a shared body's later fields are named only once the original struct is pasted again.
 
 ## Where the brief is silent
 
@@ -265,9 +269,9 @@ These are **only tested**:
 
 site/src/rules has the rules, with no vars or views. Start at layout.stet and suggestion.stet. A
 suggestion's size comes from search.stet, and its patch from shortest_patch.stet or, for a long
-record, sweep.stet, which goes by sweep_weights.stet. busy_first.stet says which orders the box allows them. site/src/c reads and
-writes C, starting at paste.stet and declaration.stet. site/src/workspace.stet has the state, and
-site/src/views draws it.
+record, sweep.stet, which goes by sweep_weights.stet. busy_first.stet says which orders the box
+allows them. site/src/c reads and writes C, starting at paste.stet and declaration.stet, whose notes
+come from notes.stet. site/src/workspace.stet has the state, and site/src/views draws it.
 
 The page uses Stet's look, icons, sortable, data_table, code_view, undo, dialog, menus, tabs,
 toasts, tooltips, floating and shortcuts. These parts were left:
