@@ -240,6 +240,19 @@ These are **only tested**:
   removed field, or that's needed through a macro. In a record that was pasted before there were
   notes, a shared body's later fields are named only once the original struct is pasted again.
 
+These faults are known, and haven't been fixed:
+
+- An order is, rarely, offered "for fewer straddles" when it has just as many. That offer can also
+  miss a better order, even with five fields.
+- "4,096" is refused where the browser's language is German, French or some others. Plain digits
+  work in every language.
+- On a screen that's 360 pixels wide, a name of 40 characters hides the Offsets table's numbers.
+- A comment that runs on as a second comment, on the line below, moves with the next field.
+- Every enum is taken for a u32, even one that needs 8 bytes.
+- A project's own attribute after an inner body, as in `} PACKED;`, is taken for a name.
+- A number that's refused after its first digits were taken can leave an Undo step that changes
+  nothing.
+
 ## Where the brief is silent
 
 - An alignment is a power of two, up to 4,096. A record is aligned as its strictest field is, and is
@@ -254,7 +267,8 @@ These are **only tested**:
   field straddles once, however many lines it touches.
 - While a size, a count or the copies are anything but a whole number within the limits, a sentence
   beside the box gives them. The figures are for the number from before the edit, which comes back
-  when the box is left, and "One more field" adds nothing. Commas are allowed, as in 4,096.
+  when the box is left, and "One more field" adds nothing. Commas are allowed, as in 4,096,
+  but not in every browser's language (see Limits).
 - A field that's dragged in among the pinned ones is pinned, and one that's dragged out is freed.
 - Each column of the text for a commit message is as wide as its longest entry, and at least six.
 - The buttons from `u8` to `pointer` fill in sizes for a 64-bit machine on the left and a 32-bit one
