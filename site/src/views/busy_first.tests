@@ -6,15 +6,11 @@ import ../rules/helpers { plain }
 import ../rules/record { Record }
 import ../rules/samples { Sample }
 import ./pasting { paste }
-import ./reading { declared, offsets, order, sizes }
+import ./reading { declared, headline, offered, offsets, order, sizes }
 
 with test_tabs
 
 const box = "Busy fields first"
-
-fn headline(tab: BrowserTab) -> Text { tab.texts(css(".advice h2")).join("") }
-
-fn offered(tab: BrowserTab) -> Text { tab.texts(css(".order li")).join(" ") }
 
 fn reason(tab: BrowserTab) -> Text { tab.texts(css(".advice p.muted")).join("") }
 

@@ -1,14 +1,9 @@
 // The notes above the Declaration.
 import test_tabs { BrowserTab, css, open_tab, role }
 import ./pasting { answer, paste, show }
-import ./reading { declared, order, sizes }
+import ./reading { declared, notes, order, sizes }
 
 with test_tabs
-
-fn notes(tab: BrowserTab) -> List<Text> {
-  tab.click(role(:tab, "Declaration"))
-  tab.texts(css(".declaration .alert"))
-}
 
 test "a signed field that's widened stays signed, and is named until it's put back" {
   set_time_limit(3m)

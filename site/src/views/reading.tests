@@ -22,3 +22,14 @@ pub fn declared(tab: BrowserTab) -> Text {
   tab.click(role(:tab, "Offsets"))
   tab.copied() else panic("nothing was copied")
 }
+
+// The notes above the Declaration. This leaves it in view.
+pub fn notes(tab: BrowserTab) -> List<Text> {
+  tab.click(role(:tab, "Declaration"))
+  tab.texts(css(".declaration .alert"))
+}
+
+pub fn headline(tab: BrowserTab) -> Text { tab.texts(css(".advice h2")).join("") }
+
+// The names in the suggested order.
+pub fn offered(tab: BrowserTab) -> Text { tab.texts(css(".order li")).join(" ") }
