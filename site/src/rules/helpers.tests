@@ -2,7 +2,8 @@ import ./field { Alignment, Count, Field, ItemSize, Shape }
 import ./layout { lay_out }
 import ./machine { Machine }
 import ./pair { Pair, Side, both }
-import ./samples { Kind }
+import ./record { Record }
+import ./samples { Kind, Sample }
 
 // A field that's the same on both machines. Its id is the first letter of its name.
 pub fn plain(
@@ -20,6 +21,18 @@ pub fn plain(
 pub fn usual(name: Str, kind: Kind, count: Count = 1, is_busy: Bool = false) -> Field {
   Field { id: Int(name[0]), name, shapes: kind.shapes(), count, is_busy }
 }
+
+// A record for Heron and Wren.
+pub fn record_of(fields: [Field], fixed: Size = 0) -> Record {
+  Record { ..Sample.blank.record(), fields, fixed }
+}
+
+// The tests measure orders for themselves, so that a slip in a search's sums can't hide.
+pub fn sizes(fields: [Field]) -> (Int, Int) {
+  (lay_out(fields, :left).size, lay_out(fields, :right).size)
+}
+
+pub fn both_sizes(fields: [Field]) -> Int { Side.all.sum(side => lay_out(fields, side).size) }
 
 // Generated fields are small, since that's where padding makes a difference.
 pub type SmallSize = Int where 1 <= it <= 12
@@ -70,6 +83,9 @@ pub fn expected_straddles(fields: [Field], machines: Pair<Machine>) -> F64 {
   chances(fields, :left, machines.left).values().sum()
     + chances(fields, :right, machines.right).values().sum()
 }
+
+// The rules count whole straddles in a million records, so they can be out by one on each machine.
+pub const straddle_tolerance = 0.000002
 
 // The names of the busy fields that are likelier to straddle after a change.
 pub fn made_worse(before: [Field], after: [Field], side: Side, machine: Machine) -> List<Text> {

@@ -1,18 +1,20 @@
 // How close the patch comes to the fewest moves, where some fields each start a cache line.
-import random
 import ./budget { Budget }
-import ./field { Field }
-import ./helpers { is_scattered, usual }
+import ./drawn { record_with_locks }
+import ./helpers { both_sizes, is_scattered }
 import ./layout { lay_out }
 import ./moves { moved_ids }
 import ./pair { Pair, Side, both }
 import ./record { Record }
-import ./samples { Kind, Sample }
 import ./shortest_patch { shortest_patch }
 import ./suggestion { suggest }
 
 // A slow model of the fewest moves. It goes down the record, and at each field tries leaving it,
 // taking it out, and putting any field before it. It rules out nothing that could still succeed.
+//
+// The model in sweep.tests takes the holes to repeat every 8 bytes, which a lock's don't. This one
+// follows whole offsets, so it's right for any record, but it can run out of steps on a long one.
+// That would loosen the tests of records with no locks, so they keep their own.
 type Model {
   outlines: List<Outline>,
   free: List<Int>,
@@ -34,8 +36,6 @@ data Outline { bytes: Pair<Int>, alignments: Pair<Int>, leads: Bool }
 // `next` is the first free field that hasn't been left or taken out. `least` is where the record
 // would end with no more holes. `takes` and `puts` are the halves of moves that are left.
 data Spot { next: Int, ends: Pair<Int>, least: Pair<Int>, leaders: Int, takes: Int, puts: Int }
-
-fn both_sizes(fields: [Field]) -> Int { Side.all.sum(side => lay_out(fields, side).size) }
 
 // Whether some allowed order has sizes that add up to `bytes` or less, in `moves` or fewer. If the
 // steps run out, it says that one has, so any doubt counts against the page.
@@ -160,24 +160,6 @@ fn Outline.loosely_placed(self, side: Side, end: Int) -> (Int, Int) {
   (hole, (end + hole + @bytes.at(side)) % 8)
 }
 
-// Integers and pointers, a quarter of them in arrays. One to three of the fields start a line.
-// Every fifth record has many pins, and the rest up to three.
-fn drawn_record(seed: Int, length: Int) -> Record {
-  var rng = random.new(seed * 100 + length)
-  var fields = List.filled_by(length, id => {
-    count = if rng.chance(0.25) { rng.between(2, 20) } else { 1 }
-    Field { ..usual("f{id}", Kind.all[rng.below(5)], count: count, is_busy: rng.chance(0.25)), id }
-  })
-
-  for position in rng.sample(List.filled_by(length, i => i), 1 + seed % 3) {
-    fields[position].shapes.left.alignment = 64
-    fields[position].shapes.right.alignment = 32
-  }
-
-  fixed = rng.below(if seed % 5 == 0 { length / 2 } else { 4 })
-  Record { ..Sample.blank.record(), fields, fixed }
-}
-
 // The most moves by which the suggestion may be too long. It's none if it isn't an offer that goes
 // by its moves.
 fn extra_moves(record: Record, max_steps: Int) -> Int? {
@@ -195,7 +177,7 @@ fn extra_moves(record: Record, max_steps: Int) -> Int? {
 
 test "the model agrees with the exact search on nine fields" (seed: u16, is_busy_first: Bool) {
   set_time_limit(120s)
-  record = Record { ..drawn_record(seed, 9), is_busy_first }
+  record = Record { ..record_with_locks(seed, 9), is_busy_first }
   bytes = both_sizes(suggest(record).fields)
   exact = shortest_patch(record, Budget(record, bytes), Int.max_value()) else {
     expect not can_reach(record, bytes, 9)
@@ -216,7 +198,7 @@ fn extras_for(
   var extras = List<Int>()
   for length in lengths.0..=lengths.1 {
     for seed in 0..seeds {
-      record = Record { ..drawn_record(seed, length), is_busy_first }
+      record = Record { ..record_with_locks(seed, length), is_busy_first }
       if extra_moves(record, max_steps) is some(extra) { extras.push(extra) }
     }
   }
@@ -255,6 +237,6 @@ test "with 33 to 64 fields, most patches are the shortest or one move longer, an
 test "a shorter patch costs no bytes" {
   set_time_limit(120s)
   (length, recorded) = each((12, 22_912), (24, 38_400), (40, 61_184), (64, 94_496))
-  sizes = List.filled_by(50, seed => both_sizes(suggest(drawn_record(seed, length)).fields))
+  sizes = List.filled_by(50, seed => both_sizes(suggest(record_with_locks(seed, length)).fields))
   expect sizes.sum() <= recorded
 }

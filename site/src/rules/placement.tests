@@ -1,4 +1,6 @@
-import ./helpers { Sketch, expected_straddles, fields_of, packed_and_busy, plain }
+import ./helpers {
+  Sketch, expected_straddles, fields_of, packed_and_busy, plain, straddle_tolerance,
+}
 import ./machine { Machine }
 import ./pair { Pair }
 import ./samples { Sample }
@@ -48,9 +50,8 @@ test "of the cheapest places, it takes one with the fewest straddles per record"
   least = expected_straddles(with_field(record.fields, fields[0], best), machines)
   for position in record.fixed..=6 {
     if bytes_with(record, fields[0], position) > bytes_with(record, fields[0], best) { continue }
-
-    // The rules count whole straddles in a million records, on each machine.
     expect least
-      < expected_straddles(with_field(record.fields, fields[0], position), machines) + 0.000002
+      < expected_straddles(with_field(record.fields, fields[0], position), machines)
+        + straddle_tolerance
   }
 }

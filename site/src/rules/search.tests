@@ -1,9 +1,5 @@
-import ./helpers { Sketch, fields_of, plain }
+import ./helpers { Sketch, fields_of, plain, sizes }
 import ./samples { Sample }
-
-fn sizes(fields: [Field]) -> (Int, Int) {
-  (lay_out(fields, :left).size, lay_out(fields, :right).size)
-}
 
 // The least sum of sizes over every order of the fields from `from` on that's within the limits.
 fn least_by_trying_all(edit fields: List<Field>, from: Int, limits: (Int, Int)) -> Int {

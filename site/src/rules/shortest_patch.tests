@@ -1,17 +1,14 @@
 import random
 import ./field { Shape }
-import ./helpers { Sketch, expected_straddles, fields_of, is_scattered, usual }
-import ./layout { lay_out }
+import ./helpers {
+  Sketch, expected_straddles, fields_of, is_scattered, record_of, sizes, straddle_tolerance, usual,
+}
 import ./machine { Machine }
 import ./moves { moved_ids }
 import ./pair { Side }
 import ./samples { Kind, Sample }
 import ./search { smallest_order }
 import ./suggestion { suggest }
-
-fn sizes(fields: [Field]) -> (Int, Int) {
-  (lay_out(fields, :left).size, lay_out(fields, :right).size)
-}
 
 // Visits every order of the fields from `from` on.
 fn for_each_order(edit fields: List<Field>, from: Int, visit: fn([Field])) {
@@ -46,9 +43,8 @@ fn expect_the_best(record: Record) {
     if has == had and not was_scattered { return }
     rival_moves = moved_ids(record.fields, rival).size
     expect rival_moves >= moves
-
-    // The rules count whole straddles in a million records, on each machine.
-    expect rival_moves > moves or straddles < expected_straddles(rival, record.machines) + 0.000002
+    expect rival_moves > moves
+      or straddles < expected_straddles(rival, record.machines) + straddle_tolerance
   })
 }
 
@@ -94,7 +90,7 @@ test "that's still so with eight free fields, usual or odd, after any number of 
     }))
   }
 
-  expect_the_best_either_way(Record { ..Sample.blank.record(), fields, fixed })
+  expect_the_best_either_way(record_of(fields, fixed: fixed))
 }
 
 // Small fields, with alignments of up to 2 to the `most_power`.
@@ -109,7 +105,7 @@ fn odd_record(seed: Int, length: Int, most_power: Int) -> Record {
     }),
   })
 
-  Record { ..Sample.blank.record(), fields }
+  record_of(fields)
 }
 
 test "eight fields get the exact choice even where a long record's steps would run out" {

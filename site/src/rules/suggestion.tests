@@ -1,16 +1,16 @@
 import random
 import ./cache { straddlers, straddles_in_page }
+import ./drawn { Length, lock, locked_fields, usual_fields }
 import ./field { Shape }
-import ./helpers { Sketch, expected_straddles, fields_of, is_scattered, packed_and_busy, plain }
+import ./helpers {
+  Sketch, expected_straddles, fields_of, is_scattered, packed_and_busy, plain, record_of,
+  straddle_tolerance,
+}
 import ./machine { Machine }
 import ./moves { moved_ids }
 import ./pair { Pair, both }
 import ./record { with_move }
-import ./samples { Kind, Sample }
-
-fn record_of(fields: [Field], fixed: Size = 0) -> Record {
-  Record { ..Sample.blank.record(), fields, fixed }
-}
+import ./samples { Sample }
 
 test "the connection loses its holes and its straddles in a few moves" {
   record = Sample.connection.record()
@@ -83,33 +83,11 @@ test "neither the present order nor one more move is as small with fewer straddl
     // For a tighter record, a short patch comes first.
     is_longer = moved_ids(fields, rival).size > moved_ids(fields, order).size
     if is_longer and both_sizes(order) < both_sizes(fields) { continue }
-
-    // The rules count whole straddles in a million records, on each machine.
-    expect least < expected_straddles(rival, machines) + 0.000002
+    expect least < expected_straddles(rival, machines) + straddle_tolerance
   }
 }
 
 // From here on, records are as long as real ones, so the limits on steps and work come into play.
-type Length = Int where 20 <= it <= 64
-
-// Integers and pointers, some of them in arrays.
-fn usual_fields(seed: Int, length: Length) -> List<Field> {
-  var rng = random.new(seed)
-  List.filled_by(length, id => Field {
-    id,
-    name: "f{id}",
-    shapes: Kind.all[rng.below(Kind.all.size)].shapes(),
-    count: if rng.chance(0.2) { rng.between(2, 20) } else { 1 },
-    is_busy: rng.chance(0.25),
-  })
-}
-
-// A small lock that starts a cache line.
-const lock = Pair {
-  left: Shape { size: 4, alignment: 64 },
-  right: Shape { size: 4, alignment: 32 },
-}
-
 fn padding_in(fields: [Field]) -> Int { Side.all.sum(side => lay_out(fields, side).padding()) }
 
 test "a long record of usual fields gets as small as its bytes allow" (seed: u32, length: Length) {
@@ -148,11 +126,7 @@ test "long records with a few locks lose most of their padding" {
   length = each(40, 64)
   var had = 0, has = 0
   for seed in 0..20 {
-    var fields = usual_fields(seed, length)
-    for position in 5..length by 12 {
-      fields[position] = Field { ..fields[position], shapes: lock, count: 1 }
-    }
-
+    fields = locked_fields(seed, length, spacing: 12)
     order = suggest(record_of(fields, fixed: seed % 4)).fields
     expect padding_in(order) < padding_in(fields)
     had += padding_in(fields)
@@ -198,16 +172,6 @@ test "a busy field is moved off a line's edge, even at the end of a long record"
     expect straddles_in_page(fields, side, record.machines.at(side)) > 0
     expect straddles_in_page(order, side, record.machines.at(side)) == 0
   }
-}
-
-// Every sixth field is a lock.
-fn locked_fields(seed: Int, length: Length) -> List<Field> {
-  var fields = usual_fields(seed, length)
-  for position in 5..length by 6 {
-    fields[position] = Field { ..fields[position], shapes: lock, count: 1 }
-  }
-
-  fields
 }
 
 // The most that moving one field saves, without growing on either machine.
@@ -344,7 +308,8 @@ test "once the busy fields are first, no move that keeps them so is left to cure
   expect not is_scattered(order, 0)
   expect order == fields or least < expected_straddles(fields, machines)
   for rival in List.filled_by(36, n => with_move(order, n / 6, n % 6)) {
-    expect is_scattered(rival, 0) or least < expected_straddles(rival, machines) + 0.000002
+    expect is_scattered(rival, 0)
+      or least < expected_straddles(rival, machines) + straddle_tolerance
   }
 }
 

@@ -1,11 +1,13 @@
 import random
 import ./busy_first { in_tiers }
-import ./helpers { expected_straddles, is_scattered, usual }
+import ./drawn { usual_record }
+import ./helpers {
+  both_sizes, expected_straddles, is_scattered, record_of, straddle_tolerance, usual,
+}
 import ./layout { lay_out }
 import ./moves { moved_ids }
 import ./pair { Side }
 import ./record { with_move }
-import ./samples { Kind, Sample }
 import ./search { smallest_order }
 import ./shortest_patch { shortest_patch }
 import ./suggestion { suggest }
@@ -13,6 +15,10 @@ import ./suggestion { suggest }
 // A slow model of the fewest moves, for integers, pointers and arrays of them. It goes down the
 // record, and at each field tries leaving it, taking it out, and putting any field before it.
 // Unlike the sweep, it gives up on nothing that could still succeed. A move takes two edits.
+//
+// With no locks, the holes repeat every 8 bytes, so it keeps only remainders and has few places to
+// remember. That's why it can be sure of 64 fields, where the model in locks.tests has to give up,
+// and also why it's no use for a record with a lock.
 type Model {
   // Each different pair of bytes, modulo the period, and alignment, and whether it has to lead.
   outlines: List<(Pair<(Int, Int)>, Bool)>,
@@ -26,8 +32,6 @@ type Model {
 // `next` is the first free field that hasn't been left or taken out, and `ends` are modulo the
 // period. `leaders` counts the busy fields that have to be put before any other.
 data Spot { next: Int, ends: Pair<Int>, holes: Pair<Int>, leaders: Int }
-
-fn both_sizes(fields: [Field]) -> Int { Side.all.sum(side => lay_out(fields, side).size) }
 
 // Whether some allowed order has sizes that add up to `bytes` or less, in `moves` or fewer.
 fn can_reach(record: Record, bytes: Int, moves: Int) -> Bool {
@@ -121,18 +125,6 @@ fn Model.has_hope(edit self, reached: Spot?, edits: Int) -> Bool {
   hope
 }
 
-// A fifth of the fields are arrays. Every third record has many pins, and the rest up to three.
-fn drawn_record(seed: Int, length: Int) -> Record {
-  var rng = random.new(seed * 100 + length)
-  fields = List.filled_by(length, id => {
-    count = if rng.chance(0.2) { rng.between(2, 20) } else { 1 }
-    Field { ..usual("f{id}", Kind.all[rng.below(5)], count: count, is_busy: rng.chance(0.25)), id }
-  })
-
-  fixed = rng.below(if seed % 3 == 0 { length / 2 } else { 4 })
-  Record { ..Sample.blank.record(), fields, fixed }
-}
-
 // How many more moves the suggestion takes than it needs to, counted no further than `most`.
 fn extra_moves(record: Record, most: Int) -> Int {
   order = suggest(record).fields
@@ -148,7 +140,7 @@ fn extra_moves(record: Record, most: Int) -> Int {
 }
 
 test "the model agrees with the exact search on ten fields" (seed: u16) {
-  record = drawn_record(seed, 10)
+  record = usual_record(seed, 10)
   bytes = both_sizes(suggest(record).fields)
   exact = shortest_patch(record, Budget(record, bytes), Int.max_value()) else panic("no order")
   moves = moved_ids(record.fields, exact).size
@@ -160,7 +152,7 @@ test "with 9 to 40 fields, nearly every patch is the shortest, and none is two m
   var missed = 0
   for length in 9..=40 {
     for seed in 0..10 {
-      extra = extra_moves(drawn_record(seed, length), 2)
+      extra = extra_moves(usual_record(seed, length), 2)
       expect extra <= 1
       missed += extra
     }
@@ -175,7 +167,7 @@ test "with up to 64 fields, no patch is two moves longer than the shortest" {
   set_time_limit(5m)
   length = each(41..=64)
   for seed in 0..4 {
-    record = drawn_record(seed, length)
+    record = usual_record(seed, length)
     order = suggest(record).fields
     expect both_sizes(order) <= both_sizes(smallest_order(record.fields, record.fixed).fields)
     expect not can_reach(record, both_sizes(order), moved_ids(record.fields, order).size - 2)
@@ -184,7 +176,7 @@ test "with up to 64 fields, no patch is two moves longer than the shortest" {
 
 test "no field of a long record's patch could go elsewhere, for as few moves and fewer straddles" {
   set_time_limit(120s)
-  record = drawn_record(each(0..12), 36)
+  record = usual_record(each(0..12), 36)
   order = suggest(record).fields
   moved = moved_ids(record.fields, order)
   straddles = expected_straddles(order, record.machines)
@@ -194,9 +186,7 @@ test "no field of a long record's patch could go elsewhere, for as few moves and
       rival = with_move(order, from, to)
       if both_sizes(rival) > both_sizes(order) { continue }
       if moved_ids(record.fields, rival).size > moved.size { continue }
-
-      // The rules count whole straddles in a million records, on each machine.
-      expect straddles < expected_straddles(rival, record.machines) + 0.000002
+      expect straddles < expected_straddles(rival, record.machines) + straddle_tolerance
     }
   }
 }
@@ -207,14 +197,14 @@ test "where bytes and pointers take turns, the patch is long, but none is shorte
   })
 
   // Four of the 32 bytes can stay, each with seven others beside it.
-  record = Record { ..Sample.blank.record(), fields }
+  record = record_of(fields)
   expect moved_ids(fields, suggest(record).fields).size <= 28
   expect extra_moves(record, 1) == 0
 }
 
 // From a tenth to a half of the fields are busy.
 fn ticked_record(seed: Int, length: Int) -> Record {
-  var record = Record { ..drawn_record(seed, length), is_busy_first: true }, rng = random.new(seed)
+  var record = Record { ..usual_record(seed, length), is_busy_first: true }, rng = random.new(seed)
   for i in 0..length { record.fields[i].is_busy = rng.below(10) <= seed % 5 }
   record
 }
