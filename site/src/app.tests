@@ -1,9 +1,9 @@
-import json
 import test_tabs { css, open_tab, role }
 import ./rules/field { Field }
 import ./rules/helpers { plain }
 import ./rules/record { Record }
 import ./rules/samples { Sample }
+import ./views/opening { open_with }
 
 with test_tabs
 
@@ -35,12 +35,7 @@ test "the largest record adds up, and takes no more fields" {
   set_time_limit(120s)
   fields =
     List.filled_by(64, id => Field { ..plain("f{id}", 9999, 4096, count: 9999, is_busy: true), id })
-  tab = open_tab("/")
-  tab.store(:unsent, "record", json.encode(Record {
-    ..Sample.blank.record(),
-    fields,
-    copies: 1_000_000_000,
-  }))
+  tab = open_with(Record { ..Sample.blank.record(), fields, copies: 1_000_000_000 })
 
   // Each field is 99,980,001 bytes, which rounds up to 24,410 times 4,096.
   expect tab.texts(css(".machine-right .figures dd"))

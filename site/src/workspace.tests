@@ -1,6 +1,7 @@
 import codec
 import json
 import test_tabs { TabStorageArea, open_blank_tab, open_tab }
+import ./views/opening { open_with, store }
 import ./views/reading { sizes }
 
 with test_tabs
@@ -24,8 +25,7 @@ test "two tabs keep each other's changes" {
 test "a saved record that breaks a rule gives way to the sample" {
   (good, bad) =
     each((`"fixed":1`, `"fixed":99`), (`"id":1`, `"id":0`), (`"alignment":8`, `"alignment":3`))
-  tab = open_tab("/")
-  tab.store(:unsent, "record", json.encode(Sample.packet_queue.record()))
+  tab = open_with(Sample.packet_queue.record())
   expect sizes(tab) == ["448", "256"]
   tab.store(:unsent, "record", json.encode(Sample.packet_queue.record()).replace(good, bad))
   tab.reload()
@@ -46,8 +46,7 @@ test "whatever was edited, no other record takes its place before a yes" {
     0 => tab.type("Copies in memory", "7")
     1 => tab.click("Busy: ttl")
     2 => tab.click("Use this order")
-    else =>
-      tab.store(:unsent, "record", json.encode(Record { ..Sample.blank.record(), name: "mine" }))
+    else => store(tab, Record { ..Sample.blank.record(), name: "mine" })
   }
 
   work = tab.stored(:unsent, "record") else panic("nothing was saved")

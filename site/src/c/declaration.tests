@@ -2,19 +2,7 @@ import ../rules/helpers { usual }
 import ../rules/samples { Kind, Sample }
 import ../rules/source { Frame }
 import ./cases { ring, session }
-import ./paste { pasted }
-
-fn over(record: Record, text: Str) -> Record {
-  pasted(text, answers_for(text, record), record) else panic("something has to be asked")
-}
-
-fn text_of(record: Record) -> Text {
-  match declaration(record, record.fields) {
-    :text(text, _) => text
-    :rename(sentences) => sentences.join(" ")
-    :damaged => "damaged"
-  }
-}
+import ./pasting { notes_of, over, text_of }
 
 // What becomes of these lines after a change to their first field.
 fn after(lines: Str, change: fn(edit Field)) -> Text {
@@ -117,7 +105,7 @@ test "a field keeps its own sign, whatever shared its line" {
 // The names that the notes give, for these lines as they're pasted.
 fn noted(lines: Str) -> Text {
   record = over(Sample.blank.record(), "struct s \{ {lines} };")
-  :text(_, notes) = declaration(record, record.fields) else panic("there's no Declaration")
+  notes = notes_of(record)
   names = record.fields.map(field => field.name)
   names.filter(name => notes.any(note => note.contains("“{name}”"))).join(" ")
 }
@@ -166,8 +154,8 @@ test "the record's name is changed in place, and has to be legal" {
   record = over(Sample.blank.record(), "/* session */ {session}")
   expect text_of(Record { ..record, name: "call" })
     == "/* session */ {session.replace_first("session", "call")}"
-  expect text_of(Record { ..record, name: "a call" })
-    == "Rename the record, since “a call” isn't a legal name in C."
+  expect declaration(Record { ..record, name: "a call" }, record.fields)
+    == :rename(["Rename the record, since “a call” isn't a legal name in C."])
 }
 
 test "each name that's repeated or illegal is pointed out" {
@@ -188,5 +176,5 @@ test "a link that was tampered with can't slip a field into the text" {
     source.above = each("u8 extra;\n", "/*")
   }
 
-  expect text_of(record) == "damaged"
+  expect declaration(record, record.fields) == :damaged
 }

@@ -1,8 +1,8 @@
 import random
 import ../rules/record { Record }
 import ../rules/samples { Kind, Sample }
-import ./declaration { declaration }
-import ./paste { pasted, questions_in }
+import ./paste { questions_in }
+import ./pasting { notes_of, over, text_of }
 
 // Each field's text, and the fields whose definitions it needs. slow/against_gcc.py has gcc check
 // that those are right.
@@ -54,7 +54,7 @@ fn pool_record() -> Record {
     }
   }
 
-  pasted(text, record.answers, record) else panic("something has to be asked")
+  over(record, text)
 }
 
 // A few of the fields are dragged, or else many are.
@@ -65,11 +65,6 @@ fn reordered(seed: Int) -> Record {
   }
 
   record
-}
-
-fn notes_of(record: Record) -> List<Text> {
-  :text(_, notes) = declaration(record, record.fields) else panic("there's no Declaration")
-  notes
 }
 
 // The names that a note has in quotes.
@@ -93,10 +88,7 @@ test "in any order, there's a note for just each field and each later one that i
   expect notes_of(record).map(note => names_in(note)) == expected
 }
 
-fn pasted_alone(lines: Str) -> Record {
-  known = pool_record()
-  pasted("struct s \{ {lines} };", known.answers, known) else panic("something has to be asked")
-}
+fn pasted_alone(lines: Str) -> Record { over(pool_record(), "struct s \{ {lines} };") }
 
 test "the notes go by the text that's given, and not by what was pasted" {
   var record = pasted_alone("char seen[COUNT]; enum link now; enum link \{ COUNT } wanted;")
@@ -137,6 +129,5 @@ test "text from a link that was tampered with can't break the notes" (marks: Lis
 // For slow/against_gcc.py: a reordered Declaration, and then its notes.
 fn for_gcc(seed: Int) -> List<Text> {
   record = reordered(seed)
-  :text(text, notes) = declaration(record, record.fields) else panic("there's no Declaration")
-  [text] + notes
+  [text_of(record)] + notes_of(record)
 }

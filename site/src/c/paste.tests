@@ -2,10 +2,7 @@ import ../rules/layout { lay_out }
 import ../rules/pair { Side }
 import ../rules/samples { Kind, Sample }
 import ./cases { peer, ring }
-
-fn over(record: Record, text: Str) -> Record {
-  pasted(text, record.answers, record) else panic("something has to be asked")
-}
+import ./pasting { over }
 
 // The names, with a star on the busy ones and a bar after the pinned.
 fn marks(body: Str) -> Text {

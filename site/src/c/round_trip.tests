@@ -7,19 +7,10 @@ import ../rules/layout { lay_out }
 import ../rules/pair { Side, both }
 import ../rules/record { Record }
 import ../rules/samples { Kind }
-import ./declaration { answers_for, declaration }
 import ./drawn { answered_record, drawn_struct, offsets_of }
 import ./paste { pasted }
+import ./pasting { notes_of, over, text_of }
 import ./tokens { joined, tokens_of }
-
-fn over(record: Record, text: Str) -> Record {
-  pasted(text, answers_for(text, record), record) else panic("something has to be asked")
-}
-
-fn text_of(record: Record) -> Text {
-  :text(text, _) = declaration(record, record.fields) else panic("there's no Declaration")
-  text
-}
 
 fn offsets(record: Record, side: Side) -> List<Int> {
   layout = lay_out(record.fields, side)
@@ -107,7 +98,7 @@ test "a pasted field is named in a note just if the Declaration no longer has it
     if rng.chance(0.1) { field.shapes.left.size = 3 }
   }
 
-  :text(text, notes) = declaration(record, record.fields) else panic("there's no Declaration")
+  (text, notes) = (text_of(record), notes_of(record))
   for field in record.fields {
     is_lost = field.source is some(source) and not text.contains(source.code)
     expect notes.any(note => note.contains("“{field.name}”")) == is_lost

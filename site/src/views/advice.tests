@@ -1,8 +1,8 @@
-import json
-import test_tabs { BrowserTab, css, open_tab }
-import ../rules/helpers { Sketch, fields_of, made_worse, plain, usual }
+import test_tabs { css, open_tab }
+import ../rules/helpers { Sketch, fields_of, made_worse, plain, record_of, usual }
 import ../rules/samples { Kind, Sample }
 import ../rules/suggestion { suggest }
+import ./opening { open_with, store }
 import ./reading { order, sizes }
 
 with test_tabs
@@ -49,8 +49,7 @@ test "with every field pinned, the page says why it has nothing to offer" {
 
 test "a record with no padding can still be offered fewer straddles" {
   fields = [plain("a", 56, 8), plain("b", 16, 8, is_busy: true), plain("c", 56, 8)]
-  tab = open_tab("/")
-  tab.store(:unsent, "record", json.encode(Record { ..Sample.blank.record(), fields, fixed: 1 }))
+  tab = open_with(record_of(fields, fixed: 1))
   expect tab.is_visible("Move 1 field for fewer straddles")
   expect tab.texts(css(".gains p"))[1] == "Wren stays at 128 bytes. Straddles per page: 32 → 0."
 }
@@ -74,7 +73,7 @@ test "a long record is tightened, and its offer says that the search was cut sho
     Field { ..plain("f{id}", size, alignment), id }
   })
 
-  tab.store(:unsent, "record", json.encode(Record { ..Sample.blank.record(), fields }))
+  store(tab, record_of(fields))
   expect sizes(tab) == ["1,344", "1,344"] and tab.is_visible(caveat)
   tab.click("Use this order")
   expect sizes(tab) == ["1,024", "1,024"] and tab.is_visible(caveat)
@@ -96,8 +95,7 @@ test "an order with more straddles isn't offered as one with fewer" {
   record.machines.left.page_size = 65_536
 
   // In eight records, swapping b and c would cure one straddle on Heron, and add four on Wren.
-  tab = open_tab("/")
-  tab.store(:unsent, "record", json.encode(record))
+  tab = open_with(record)
   expect tab.texts(css(".advice h2")) == ["No order is tighter"]
 }
 
@@ -134,24 +132,17 @@ test "an offer that frees no memory says why" {
     ),
   )
   fields = [usual("a", :u8), usual("b", :u64, count: count), usual("c", :u8)]
-  tab = open_tab("/")
-  tab.store(:unsent, "record", json.encode(Record { ..Sample.blank.record(), fields, copies }))
+  tab = open_with(Record { ..Sample.blank.record(), fields, copies })
   expect tab.texts(css(".gains p")) == ["Heron {heron}", "Wren {wren}"]
 }
 
-fn open_with(fields: [Field], fixed: Size = 0) -> BrowserTab {
-  tab = open_tab("/")
-  tab.store(:unsent, "record", json.encode(Record { ..Sample.blank.record(), fields, fixed }))
-  tab
-}
-
 test "one move is offered, though two would straddle less" {
-  tab = open_with([
+  tab = open_with(record_of([
     usual("a", :u64, is_busy: true),
     usual("b", :u8),
     usual("c", :u64, is_busy: true),
     usual("d", :u16),
-  ])
+  ]))
   expect tab.is_visible("Move 1 field for a tighter record")
   expect tab.texts(css(".order li")).join("") is "abdc" | "adbc"
   gains = tab.texts(css(".gains p"))
@@ -160,11 +151,11 @@ test "one move is offered, though two would straddle less" {
 }
 
 test "where no order is smaller, the offer is for fewer straddles" {
-  tab = open_with([
+  tab = open_with(record_of([
     usual("a", :u32, count: 7),
     usual("b", :u32, count: 2, is_busy: true),
     usual("c", :u32, count: 7),
-  ])
+  ]))
   expect tab.is_visible("Move 1 field for fewer straddles")
   expect tab.texts(css(".gains p"))
     == ["Heron stays at 64 bytes.", "Wren stays at 64 bytes. Straddles per page: 64 → 0."]
@@ -178,7 +169,7 @@ test "sixty fields are tightened in eight moves" {
   fields =
     List.filled_by(60, id => Field { ..usual("f{id}", kinds[id % 12], is_busy: id % 12 == 3), id })
 
-  tab = open_with(fields, fixed: 2)
+  tab = open_with(record_of(fields, fixed: 2))
   expect tab.is_visible("Move 8 fields for a tighter record") and sizes(tab) == ["400", "260"]
   tab.click("Use this order")
   expect sizes(tab) == ["336", "236"] and order(tab).starts_with("f0 f1 ")

@@ -1,10 +1,10 @@
 // The "Busy fields first" box, in the suggested order's panel.
-import json
 import test_tabs { BrowserTab, css, open_tab, role }
 import ../rules/field { Field }
-import ../rules/helpers { plain }
+import ../rules/helpers { plain, record_of }
 import ../rules/record { Record }
 import ../rules/samples { Sample }
+import ./opening { open_with }
 import ./pasting { paste }
 import ./reading { declared, headline, offered, offsets, order, sizes }
 
@@ -141,8 +141,7 @@ test "a search that was cut short claims nothing about the orders that it didn't
     Field { ..plain("f{id}", size, alignment), id }
   })
 
-  tab = open_tab("/")
-  tab.store(:unsent, "record", json.encode(Record { ..Sample.blank.record(), fields }))
+  tab = open_with(record_of(fields))
   tab.click("Use this order")
   tab.click(box)
   expect headline(tab) == "No tighter order with the busy fields first was found"

@@ -1,8 +1,6 @@
-import json
 import test_tabs { css, open_tab, wait }
-import ../rules/helpers { plain }
-import ../rules/record { Record }
-import ../rules/samples { Sample }
+import ../rules/helpers { plain, record_of }
+import ./opening { open_with }
 
 with test_tabs
 
@@ -45,8 +43,7 @@ test "pointing at a field lights it up in the editor and on both machines" {
 
 test "a record that starts mid-row is drawn after its neighbor, with a long field folded" {
   fields = [plain("a", 1, 1), plain("b", 4, 4, count: 49), plain("c", 1, 1)]
-  tab = open_tab("/")
-  tab.store(:unsent, "record", json.encode(Record { ..Sample.blank.record(), fields }))
+  tab = open_with(record_of(fields))
   tab.type("Record to map on Wren", "1")
 
   // The second record runs from 204 to 408, and its b from 208 to 404, in lines of 32 bytes.

@@ -1,7 +1,7 @@
-import json
 import test_tabs { css, open_tab }
-import ../rules/helpers { made_worse, usual }
+import ../rules/helpers { made_worse, record_of, usual }
 import ../rules/samples { Sample }
+import ./opening { open_with }
 import ./reading { order, sizes }
 
 with test_tabs
@@ -113,8 +113,7 @@ test "each place names just the busy fields that it makes likelier to straddle" 
 
 test "a field that takes no more memory says why" {
   fields = [usual("a", :u8), usual("b", :u64, count: 100), usual("c", :u8)]
-  tab = open_tab("/")
-  tab.store(:unsent, "record", json.encode(Record { ..Sample.blank.record(), fields }))
+  tab = open_with(record_of(fields))
   tab.click("u64")
   expect tab.texts(css(".place:first-child p"))
     == ["Heron +8 bytes, +86.8 MiB", "Wren +8 bytes, +0 B (still 5 per page)"]
