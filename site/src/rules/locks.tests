@@ -179,7 +179,7 @@ test "the model agrees with the exact search on nine fields" (seed: u16, is_busy
   set_time_limit(120s)
   record = Record { ..record_with_locks(seed, 9), is_busy_first }
   bytes = both_sizes(suggest(record).fields)
-  exact = shortest_patch(record, Budget(record, bytes), Int.max_value()) else {
+  exact = shortest_patch(record, Budget(record.fields).at_most(bytes), Int.max_value()) else {
     expect not can_reach(record, bytes, 9)
     return
   }

@@ -1,11 +1,13 @@
 // Many orders are equally small. This looks among them for one that makes a shorter patch, or is
 // kinder to the cache. It moves a field at a time, so it may miss the best.
+import ./budget { Budget }
 import ./busy_first { is_in_tiers }
 import ./cache { straddlers }
 import ./field { Field }
 import ./layout { lay_out, record_alignment, round_up }
+import ./measures { sizes_of, total }
 import ./moves { moved_ids }
-import ./pair { Pair, Side, both }
+import ./pair { Side, both }
 import ./record { Record, with_move }
 import ./straddle_rates { straddles_per_million }
 
@@ -21,19 +23,18 @@ pub type Aim = short_patch | few_straddles
 pub data Cost { bytes: Int, first: Int = 0, second: Int = 0 }
 Cost is Ordered
 
-// `limits` are the sizes in the record's own order.
 pub type Candidate {
   pub readonly fields: List<Field>,
   pub readonly cost: Cost,
   aim: Aim,
-  limits: Pair<Int>,
+  budget: Budget,
 }
 
 // If `start` is larger than the record's own order on a machine, and no move cures that, it's given
 // back at the highest cost.
 pub fn polish(record: Record, start: [Field], aim: Aim) -> Candidate {
-  limits = both(side => lay_out(record.fields, side).size)
-  var best = Candidate { fields: start, cost: Cost { bytes: Int.max_value() }, aim, limits }
+  budget = Budget(record.fields)
+  var best = Candidate { fields: start, cost: Cost { bytes: Int.max_value() }, aim, budget }
   best.consider(start, record)
   var work = 0
   loop {
@@ -112,9 +113,9 @@ fn worth_moving(fields: [Field], record: Record, aim: Aim) -> List<Int> {
 // Takes this order instead, if it's better, keeps to the tiers, and no machine grows.
 pub fn Candidate.consider(edit self, take fields: List<Field>, record: Record) {
   if not is_in_tiers(fields, record) { return }
-  sizes = both(side => lay_out(fields, side).size)
-  if sizes.left > @limits.left or sizes.right > @limits.right { return }
-  (bytes, first) = (sizes.left + sizes.right, @aim.count(fields, record))
+  sizes = sizes_of(fields)
+  if not @budget.allows(sizes) { return }
+  (bytes, first) = (total(sizes), @aim.count(fields, record))
   if (bytes, first) > (@cost.bytes, @cost.first) { return }
   other: Aim = if @aim == :short_patch { :few_straddles } else { :short_patch }
   cost = Cost { bytes, first, second: other.count(fields, record) }

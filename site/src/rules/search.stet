@@ -2,10 +2,12 @@
 // Sorting by alignment isn't enough: the machines may disagree about which field is stricter, and
 // the fixed fields may end anywhere. So this is a depth-first search, which tries the snuggest
 // field first and gives up on any start that can't beat the best order so far.
+import ./budget { Budget }
 import ./busy_first { tier_of }
-import ./field { Alignment, Field }
-import ./layout { lay_out, record_alignment, round_up }
-import ./pair { Pair, Side, both }
+import ./field { Field }
+import ./layout { round_up }
+import ./measures { bytes_of, ends_after, ends_of }
+import ./pair { Pair, both }
 
 // `is_smallest` is false if the search ran out of steps, so that a smaller order may exist. The
 // fields are in their present order if it found none that's better.
@@ -17,11 +19,10 @@ type Group { fields: List<Field>, tier: Int, placed: Int = 0 }
 
 type Search {
   groups: List<Group>,
-  alignments: Pair<Alignment>,
-  limits: Pair<Int>,
+  // It allows only orders that are better than `best`.
+  budget: Budget,
   order: List<Field>,
   best: List<Field>,
-  best_sum: Int,
   steps_left: Int,
   seen: Set<(List<Int>, Int, Int)> = Set(),
 }
@@ -32,23 +33,18 @@ pub fn smallest_order(
   max_steps: Int = 3000,
   is_busy_first: Bool = false,
 ) -> Found {
-  limits = both(side => lay_out(fields, side).size)
+  budget = Budget(fields)
   is_allowed = fields[fixed..].is_sorted_by(field => tier_of(field, is_busy_first))
   var search = Search {
     groups: groups_of(fields[fixed..], is_busy_first),
-    alignments: both(side => record_alignment(fields, side)),
-    limits,
+    // If the busy fields have yet to be put first, an order needn't save bytes to be better.
+    budget: if is_allowed { budget.tighter_than(ends_of(fields)) } else { budget },
     order: fields[..fixed],
     best: fields,
-    // If the busy fields have yet to be put first, an order needn't save bytes to be better.
-    best_sum: if is_allowed { limits.left + limits.right } else { Int.max_value() },
     steps_left: max_steps,
   }
 
-  search.extend(
-    ends_of(fields[..fixed]),
-    both(side => fields[fixed..].sum(field => field.bytes(side))),
-  )
+  search.extend(ends_of(fields[..fixed]), bytes_of(fields[fixed..]))
   Found { fields: search.best, is_smallest: search.steps_left >= 0 }
 }
 
@@ -66,12 +62,10 @@ fn groups_of(fields: [Field], is_busy_first: Bool) -> List<Group> {
 // Tries the ways to finish `order`, which ends at `ends` and has `unplaced` bytes of fields to
 // come.
 fn Search.extend(edit self, ends: Pair<Int>, unplaced: Pair<Int>) {
-  least = both(side => round_up(ends.at(side) + unplaced.at(side), @alignments.at(side)))
-  if least.left > @limits.left or least.right > @limits.right { return }
-  if least.left + least.right >= @best_sum { return }
+  if not @budget.allows(both(side => ends.at(side) + unplaced.at(side))) { return }
   if unplaced.left == 0 {
     @best = @order
-    @best_sum = least.left + least.right
+    @budget = @budget.tighter_than(ends)
     return
   }
 
@@ -132,12 +126,4 @@ fn strictness(field: Field) -> Int { field.alignment(:left) + field.alignment(:r
 fn holes_before(field: Field, ends: Pair<Int>) -> Int {
   holes = both(side => round_up(ends.at(side), field.alignment(side)) - ends.at(side))
   holes.left + holes.right
-}
-
-pub fn ends_of(fields: [Field]) -> Pair<Int> {
-  both(side => lay_out(fields, side).slots.last()?.end else 0)
-}
-
-pub fn ends_after(field: Field, ends: Pair<Int>) -> Pair<Int> {
-  both(side => round_up(ends.at(side), field.alignment(side)) + field.bytes(side))
 }

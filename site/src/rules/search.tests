@@ -1,4 +1,5 @@
 import ./helpers { Sketch, fields_of, plain, sizes }
+import ./layout { lay_out, record_alignment }
 import ./samples { Sample }
 
 // The least sum of sizes over every order of the fields from `from` on that's within the limits.

@@ -4,9 +4,9 @@
 import ./budget { Budget }
 import ./busy_first { tier_of }
 import ./field { Field }
+import ./measures { bytes_of, ends_after, ends_of }
 import ./pair { Pair, both }
 import ./record { Record }
-import ./search { ends_after, ends_of }
 import ./straddle_rates { straddles_per_million }
 
 type Trial {
@@ -38,7 +38,7 @@ pub fn shortest_patch(record: Record, budget: Budget, max_steps: Int) -> List<Fi
   }
 
   while trial.finished.is_empty() and trial.max_moves < free.size {
-    trial.extend(ends_of(pinned), both(side => free.sum(field => field.bytes(side))))
+    trial.extend(ends_of(pinned), bytes_of(free))
     if trial.steps_left < 0 { return none }
     trial.max_moves += 1
   }

@@ -126,7 +126,7 @@ fn propose(record: Record) -> Suggestion {
 
 // An order that's at least as small as `tight`, in as few moves as can be found.
 fn shortened(record: Record, tight: [Field], is_smallest: Bool) -> List<Field> {
-  budget = Budget(record, both_sizes(tight))
+  budget = Budget(record.fields).at_most(both_sizes(tight))
   free = record.fields.size - record.fixed
   max_steps = if free <= exact_fields { Int.max_value() } else { 10_000 }
   if free <= few_fields and shortest_patch(record, budget, max_steps) is some(exact) {
@@ -145,14 +145,18 @@ fn shortened(record: Record, tight: [Field], is_smallest: Bool) -> List<Field> {
 // An order that's as small as `rival`, in fewer moves.
 fn shortened_around_locks(record: Record, rival: [Field]) -> List<Field>? {
   moves = moved_ids(record.fields, rival).size
-  swept = try short_patch_around_locks(record, Budget(record, both_sizes(rival)), moves - 1)
+  swept = try short_patch_around_locks(
+    record,
+    Budget(record.fields).at_most(both_sizes(rival)),
+    moves - 1,
+  )
   polish(record, swept, :short_patch).fields
 }
 
 // The sweep for small holes can fail around a lock. So it has two rivals: `tight`, and the record's
 // own order after each single move that saves bytes.
 fn with_small_holes_closed(record: Record, tight: [Field]) -> List<Field> {
-  budget = Budget(record, both_sizes(tight))
+  budget = Budget(record.fields).at_most(both_sizes(tight))
   var best = polish(record, in_tiers(record.fields, record), :short_patch)
   best.consider(tight, record)
   if short_patch(record, budget) is some(swept) { best.consider(swept, record) }

@@ -12,10 +12,10 @@ import ./busy_first { tier_of }
 import ./edits { Edit, Edits, Motion }
 import ./field { Alignment, Field }
 import ./layout { record_alignment, round_up }
+import ./measures { ends_of }
 import ./moves { moved_ids }
 import ./pair { Pair, Side, both }
 import ./record { Record }
-import ./search { ends_of }
 import ./sweep_weights { Manner, Weights, usual_groups }
 
 // Each cut between the tiers takes a sweep of its own, and more than this seldom saved a move.

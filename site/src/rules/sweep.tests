@@ -142,7 +142,8 @@ fn extra_moves(record: Record, most: Int) -> Int {
 test "the model agrees with the exact search on ten fields" (seed: u16) {
   record = usual_record(seed, 10)
   bytes = both_sizes(suggest(record).fields)
-  exact = shortest_patch(record, Budget(record, bytes), Int.max_value()) else panic("no order")
+  exact = shortest_patch(record, Budget(record.fields).at_most(bytes), Int.max_value())
+    else panic("no order")
   moves = moved_ids(record.fields, exact).size
   expect can_reach(record, bytes, moves) and not can_reach(record, bytes, moves - 1)
 }
@@ -212,7 +213,7 @@ fn ticked_record(seed: Int, length: Int) -> Record {
 test "with the box ticked too, the model agrees with the exact search on ten fields" (seed: u16) {
   record = ticked_record(seed, 10)
   bytes = both_sizes(suggest(record).fields)
-  exact = shortest_patch(record, Budget(record, bytes), Int.max_value()) else {
+  exact = shortest_patch(record, Budget(record.fields).at_most(bytes), Int.max_value()) else {
     expect not can_reach(record, bytes, 10)
     return
   }
