@@ -22,3 +22,9 @@ pub fn ends_of(fields: [Field]) -> Pair<Int> {
 pub fn ends_after(field: Field, ends: Pair<Int>) -> Pair<Int> {
   both(side => round_up(ends.at(side), field.alignment(side)) + field.bytes(side))
 }
+
+// Where the last field would end, if there were no holes after the fixed ones.
+pub fn least_ends(fields: [Field], fixed: Size) -> Pair<Int> {
+  (ends, bytes) = (ends_of(fields[..fixed]), bytes_of(fields[fixed..]))
+  both(side => ends.at(side) + bytes.at(side))
+}

@@ -16,7 +16,7 @@ import ./straddle_rates { straddles_per_million }
 const max_work = 60_000
 
 // What matters most after bytes.
-pub type Aim = short_patch | few_straddles
+pub type Aim = few_moves | few_straddles
 
 // Less is better, and the fields are in order of importance. `first` is what the aim counts, be it
 // moves or straddles, and `second` is the other.
@@ -98,7 +98,7 @@ fn sizes_after_moving(from: Size, fields: [Field], side: Side) -> List<Int> {
 // The positions of the fields to try moving.
 fn worth_moving(fields: [Field], record: Record, aim: Aim) -> List<Int> {
   positions = List.filled_by(fields.size - record.fixed, i => record.fixed + i)
-  if aim == :short_patch {
+  if aim == :few_moves {
     // Moving any other field would lengthen the patch.
     moved = moved_ids(record.fields, fields)
     return positions.filter(position => moved.has(fields[position].id))
@@ -117,14 +117,14 @@ pub fn Candidate.consider(edit self, take fields: List<Field>, record: Record) {
   if not @budget.allows(sizes) { return }
   (bytes, first) = (total(sizes), @aim.count(fields, record))
   if (bytes, first) > (@cost.bytes, @cost.first) { return }
-  other: Aim = if @aim == :short_patch { :few_straddles } else { :short_patch }
+  other: Aim = if @aim == :few_moves { :few_straddles } else { :few_moves }
   cost = Cost { bytes, first, second: other.count(fields, record) }
   if cost < @cost { (@fields, @cost) = (fields, cost) }
 }
 
 fn Aim.count(self, fields: [Field], record: Record) -> Int {
   match self {
-    :short_patch => moved_ids(record.fields, fields).size
+    :few_moves => moved_ids(record.fields, fields).size
     :few_straddles => straddles_per_million(fields, record.machines)
   }
 }

@@ -3,13 +3,14 @@ import ./budget { Budget }
 import ./busy_first { has_busy_first, in_tiers, is_in_tiers }
 import ./field { Field }
 import ./layout { lay_out }
+import ./locks { is_usual_but_for_locks, sweep_around_locks }
 import ./moves { moved_ids }
 import ./pair { Side }
 import ./polish { polish }
 import ./record { Record }
 import ./search { smallest_order }
 import ./shortest_patch { shortest_patch }
-import ./sweep { short_patch, short_patch_around_locks }
+import ./small_holes { sweep_small_holes }
 
 // `is_smallest` says that no order saves more bytes in all, without growing on one machine. With
 // the box ticked, only orders with the busy fields first count. So if `fields` doesn't have them
@@ -144,23 +145,21 @@ fn shortened(record: Record, tight: [Field], is_smallest: Bool) -> List<Field> {
 
 // An order that's as small as `rival`, in fewer moves.
 fn shortened_around_locks(record: Record, rival: [Field]) -> List<Field>? {
+  if not is_usual_but_for_locks(record) { return none }
   moves = moved_ids(record.fields, rival).size
-  swept = try short_patch_around_locks(
-    record,
-    Budget(record.fields).at_most(both_sizes(rival)),
-    moves - 1,
-  )
-  polish(record, swept, :short_patch).fields
+  swept =
+    try sweep_around_locks(record, Budget(record.fields).at_most(both_sizes(rival)), moves - 1)
+  polish(record, swept, :few_moves).fields
 }
 
 // The sweep for small holes can fail around a lock. So it has two rivals: `tight`, and the record's
 // own order after each single move that saves bytes.
 fn with_small_holes_closed(record: Record, tight: [Field]) -> List<Field> {
   budget = Budget(record.fields).at_most(both_sizes(tight))
-  var best = polish(record, in_tiers(record.fields, record), :short_patch)
+  var best = polish(record, in_tiers(record.fields, record), :few_moves)
   best.consider(tight, record)
-  if short_patch(record, budget) is some(swept) { best.consider(swept, record) }
-  polish(record, best.fields, :short_patch).fields
+  if sweep_small_holes(record, budget) is some(swept) { best.consider(swept, record) }
+  polish(record, best.fields, :few_moves).fields
 }
 
 // The better of the record's own order and the search's, once each is polished for fewer straddles.

@@ -3,43 +3,33 @@
 // dropped in before it. There are too many such patches to try, so only the most promising go on
 // from each field to the next, and the shortest may be missed.
 //
-// Around a lock, which is a field that starts a cache line, the holes are larger, and any field's
-// bytes can help to close one. That takes wider sweeps, with other weights.
-//
-// To put the busy fields first, it sweeps down those, and then down the others.
+// small_holes.stet and locks.stet each say how to group the fields and what counts as promising.
 import ./budget { Budget }
-import ./busy_first { tier_of }
+import ./cuts { Cut, Run }
 import ./edits { Edit, Edits, Motion }
-import ./field { Alignment, Field }
-import ./layout { record_alignment, round_up }
-import ./measures { ends_of }
-import ./moves { moved_ids }
-import ./pair { Pair, Side, both }
+import ./field { Field }
+import ./grouping { Group, Grouping }
+import ./layout { round_up }
+import ./measures { ends_of, least_ends }
+import ./pair { Pair, both }
 import ./record { Record }
-import ./sweep_weights { Manner, Weights, usual_groups }
-
-// Each cut between the tiers takes a sweep of its own, and more than this seldom saved a move.
-const max_cuts = 3
-
-// With more free locks than this, a sweep around them seldom gets to the end.
-const max_locks = 3
-
-// The width and caution of each sweep around locks. Few patches end each line well, so it takes a
-// wide one to find the shortest, and that's far quicker once a narrow one has set a number to beat.
-// The rest are only for when both fail, as they can by leaving the locks until too late.
-const lock_sweeps: [(Int, Int)] = [(32, 2), (200, 2), (200, 5), (600, 8)]
 
 // No penalty comes near this. In a page, Int.max_value() would be slow to compare with.
 const no_cutoff = 1 << 29
 
-// Fields are in one group if they leave the same holes wherever they go. `to_come` is how many the
-// sweep has yet to pass in this run, and `mark` is a scrambled number that stands for the group.
-data Group {
-  bytes: Pair<Int>,
-  alignments: Pair<Alignment>,
-  mark: Int,
-  is_lock: Bool = false,
-  to_come: Int = 0,
+// This folds a patch's two ends into one number. It's the first prime above the largest alignment,
+// so one byte more on the left isn't mistaken for any one hole on the right.
+const left_end_factor = 4099
+
+// `width` patches go on from each field, and each round of drops before a field has room for
+// `narrowing` times fewer. The rest add up to a patch's penalty.
+pub data Weights {
+  per_edit: Int,
+  per_unmatched: Int,
+  per_lock_in_hand: Int,
+  per_byte: Pair<Int>,
+  width: Int,
+  narrowing: Int,
 }
 
 type Patch {
@@ -54,15 +44,14 @@ type Patch {
   penalty: Int = 0,
 }
 
-// The fields of one tier. Those in `lifted` have to move, since they're among another tier's.
-data Run { lifted: List<Field> = [], others: List<Field> = [] }
-
 type Sweep {
   budget: Budget,
   max_moves: Int,
   weights: Weights,
   groups: List<Group>,
   group_of: List<Int>,
+  // For each group, how many of its fields the sweep has yet to pass in this run.
+  to_come: List<Int>,
   lock_groups: List<Int>,
   // No two locks can start closer together than this.
   lock_spacing: Pair<Int>,
@@ -70,145 +59,51 @@ type Sweep {
   cutoff: Int = no_cutoff,
 }
 
-// An order that's within the budget, if it finds one.
-pub fn short_patch(record: Record, budget: Budget) -> List<Field>? {
-  orders = best_cuts(record)
-    .filter_map(runs => swept(record, runs, budget, :small_holes, record.fields.size))
-  orders.min_by(order => moved_ids(record.fields, order).size)
-}
-
-// The same, in `max_moves` or fewer, for usual fields with a few locks. Any other record would take
-// too long, and gets none.
-pub fn short_patch_around_locks(
+// An order that's within the budget, in `max_moves` or fewer, if it finds one. `grouping` is of the
+// cut's fields.
+pub fn sweep(
   record: Record,
+  cut: Cut,
+  grouping: Grouping,
+  weights: Weights,
   budget: Budget,
-  take max_moves: Int,
-) -> List<Field>? {
-  if not is_usual_but_for_locks(record) { return none }
-  cuts = best_cuts(record)
-  var best: List<Field>? = none
-  for i, (width, caution) in lock_sweeps {
-    if i >= 2 and best is not none { break }
-    for runs in cuts {
-      manner = Manner.around_locks(width / cuts.size, caution)
-      order = swept(record, runs, budget, manner, max_moves) else continue
-      (best, max_moves) = (order, moved_ids(record.fields, order).size - 1)
-    }
-  }
-
-  best
-}
-
-fn is_usual_but_for_locks(record: Record) -> Bool {
-  free = record.fields[record.fixed..]
-  others = free.filter(field => not is_lock(field, record))
-  record.fields.any(field => is_lock(field, record))
-    and free.size - others.size <= max_locks
-    and grouped(others, both(side => record_alignment(others, side))).0.size <= usual_groups
-}
-
-// Whether a field starts a cache line, or did before a machine's lines were made longer.
-fn is_lock(field: Field, record: Record) -> Bool {
-  Side.all.any(side => field.alignment(side) >= min(record.machines.at(side).line_size, 32))
-}
-
-// In any patch, the unmoved fields of the first tier all lie before some cut, and those of the
-// second after it. This gives the two runs for each of the cuts that force the fewest moves. If the
-// fields keep to their tiers already, there's one cut, which forces none.
-fn best_cuts(record: Record) -> List<List<Run>> {
-  free = record.fields[record.fixed..]
-  tiers = free.map(field => tier_of(field, record.is_busy_first))
-  var cuts = List<List<Run>>()
-  for cut in 0..=free.size {
-    // Moving such a cut along by one would spare that field, and force no other to move.
-    if (cut > 0 and tiers[cut - 1] == 1) or (cut < free.size and tiers[cut] == 0) { continue }
-    var runs = List.filled(2, Run {})
-    for position, field in free {
-      edit run = runs[tiers[position]]
-      if (position < cut) == (tiers[position] == 0) {
-        run.others.push(field)
-      } else {
-        run.lifted.push(field)
-      }
-    }
-
-    cuts.push(runs)
-  }
-
-  cuts.sort_by(runs => runs.sum(run => run.lifted.size))
-  cuts.truncate(max_cuts)
-  cuts
-}
-
-fn swept(
-  record: Record,
-  runs: [Run],
-  budget: Budget,
-  manner: Manner,
   max_moves: Int,
 ) -> List<Field>? {
-  (pinned, free) = (record.fields[..record.fixed], runs.flat_map(run => run.lifted + run.others))
-
-  // Whole multiples of the record's alignment change no hole, but they do take room from locks.
-  minds_locks = manner != :small_holes
-  var (groups, group_of) = grouped(free, if minds_locks { none } else { budget.alignments })
-  var locks = List<Field>()
-  for i, field in free {
-    if not minds_locks or not is_lock(field, record) { continue }
-    groups[group_of[i]].is_lock = true
-    locks.push(field)
-  }
-
-  ends = ends_of(pinned)
-  last_ends = both(side => ends.at(side) + free.sum(field => field.bytes(side)))
-  var sweep = Sweep {
+  (pinned, groups) = (record.fields[..record.fixed], grouping.groups)
+  locks = grouping.group_of.filter(i => groups[i].is_lock)
+  var state = Sweep {
     budget,
     max_moves,
-    weights: manner.weights(groups.size, budget.spare_after(last_ends)),
+    weights,
     groups,
-    group_of,
+    group_of: grouping.group_of,
+    to_come: List.filled(groups.size, 0),
     lock_groups: List.filled_by(groups.size, i => i).filter(i => groups[i].is_lock),
-    lock_spacing: both(side => locks.map(lock => Int(lock.alignment(side))).min() else 1),
+    lock_spacing: both(side => locks.map(i => Int(groups[i].alignments.at(side))).min() else 1),
   }
 
-  var patches: List<Patch> = [Patch { locks_left: locks.size, ends, last_ends }], start = 0
-  for run in runs {
-    patches = sweep.go_through(run, start, patches)
-    start += run.lifted.size + run.others.size
+  last_ends = least_ends(record.fields, record.fixed)
+  var patches: List<Patch> = [Patch { locks_left: locks.size, ends: ends_of(pinned), last_ends }]
+  var start = 0
+  for run in cut.runs {
+    patches = state.go_through(run, start, patches)
+    start += run.lifted + run.others
   }
 
-  pinned + (try patches.min_by(patch => patch.edits.size)).edits.applied_to(free)
-}
-
-// The groups, and which of them each field is in. Bytes count modulo any `periods`.
-fn grouped(fields: [Field], periods: Pair<Alignment>?) -> (List<Group>, List<Int>) {
-  var groups = Map<(Pair<Int>, Pair<Alignment>), Group>(), group_of = List<Int>(), mark = 1
-  for field in fields {
-    bytes = both(side => if periods is some(period) {
-      field.bytes(side) % period.at(side)
-    } else {
-      field.bytes(side)
-    })
-
-    alignments = both(side => field.alignment(side))
-    mark = mark * 22_925_485 % 67_108_859
-    group_of.push(groups.position_or_insert((bytes, alignments), Group { bytes, alignments, mark }))
-  }
-
-  (groups.values(), group_of)
+  pinned + (try patches.min_by(patch => patch.edits.size)).edits.applied_to(cut.fields)
 }
 
 // The ways to place all of a run's fields, the first of which is at `start`.
 fn Sweep.go_through(edit self, run: Run, start: Int, take patches: List<Patch>) -> List<Patch> {
-  first_other = start + run.lifted.size
-  end = first_other + run.others.size
+  first_other = start + run.lifted
+  end = first_other + run.others
   for position in start..first_other {
     patches =
       patches.filter_map(patch => @lift(patch, position, patch.edits.in_hand(@group_of[position])))
   }
 
   // Only this run's fields are to come, so no other's can be dropped in.
-  for position in first_other..end { @groups[@group_of[position]].to_come += 1 }
+  for position in first_other..end { @to_come[@group_of[position]] += 1 }
   for position in first_other..end { patches = @pass(position, patches) }
   @finish(end, patches)
 }
@@ -246,7 +141,7 @@ fn Sweep.pass(edit self, position: Int, take patches: List<Patch>) -> List<Patch
     patches = most_promising(filled, room)
   }
 
-  @groups[group].to_come -= 1
+  @to_come[group] -= 1
   @cutoff = no_cutoff
   passed
 }
@@ -268,7 +163,7 @@ fn Sweep.finish(self, end: Int, take patches: List<Patch>) -> List<Patch> {
 // locks that are left must still get a line each.
 fn Sweep.place(self, patch: Patch, index: Int, in_hand: Int) -> Patch? {
   group = @groups[index]
-  if in_hand + group.to_come == 0 { return none }
+  if in_hand + @to_come[index] == 0 { return none }
   left = round_up(patch.ends.left, group.alignments.left) - patch.ends.left
   right = round_up(patch.ends.right, group.alignments.right) - patch.ends.right
   last_ends = Pair { left: patch.last_ends.left + left, right: patch.last_ends.right + right }
@@ -342,7 +237,7 @@ fn most_promising(take patches: List<Patch>, width: Int) -> List<Patch> {
   var seen = Set<Int>(), best = List<Patch>()
   for patch in take patches {
     if best.size == width { break }
-    if seen.add(patch.marks + 4099 * patch.last_ends.left + patch.last_ends.right) {
+    if seen.add(patch.marks + left_end_factor * patch.last_ends.left + patch.last_ends.right) {
       best.push(patch)
     }
   }

@@ -6,7 +6,7 @@ import ./helpers {
 }
 import ./layout { lay_out }
 import ./moves { moved_ids }
-import ./pair { Side }
+import ./pair { Pair, Side }
 import ./record { with_move }
 import ./search { smallest_order }
 import ./shortest_patch { shortest_patch }
