@@ -9,6 +9,9 @@ import ./layout { round_up }
 import ./measures { bytes_of, ends_after, ends_of }
 import ./pair { Pair, both }
 
+// With this many steps, the search is quick enough to run at every key.
+pub const usual_steps = 3000
+
 // `is_smallest` is false if the search ran out of steps, so that a smaller order may exist. The
 // fields are in their present order if it found none that's better.
 pub data Found { fields: List<Field>, is_smallest: Bool }
@@ -30,7 +33,7 @@ type Search {
 pub fn smallest_order(
   fields: [Field],
   fixed: Size,
-  max_steps: Int = 3000,
+  max_steps: Int = usual_steps,
   is_busy_first: Bool = false,
 ) -> Found {
   budget = Budget(fields)

@@ -1,16 +1,11 @@
-// Suggests a tighter order. The searches only propose one, and a small proved check decides.
-import ./budget { Budget }
+// Suggests a tighter order. The searches only propose one, and the small proved check here decides.
+// It does its own sums, so that it shares no slip with them.
 import ./busy_first { has_busy_first, in_tiers, is_in_tiers }
 import ./field { Field }
 import ./layout { lay_out }
-import ./locks { is_usual_but_for_locks, sweep_around_locks }
-import ./moves { moved_ids }
 import ./pair { Side }
-import ./polish { polish }
+import ./proposal { propose }
 import ./record { Record }
-import ./search { smallest_order }
-import ./shortest_patch { shortest_patch }
-import ./small_holes { sweep_small_holes }
 
 // `is_smallest` says that no order saves more bytes in all, without growing on one machine. With
 // the box ticked, only orders with the busy fields first count. So if `fields` doesn't have them
@@ -45,7 +40,8 @@ pub fn suggest(record: Record) -> Suggestion {
     has_busy_first(result.fields, record.fixed)
   }
 
-  vetted(propose(record), record)
+  found = propose(record)
+  vetted(Suggestion { fields: found.fields, is_smallest: found.is_smallest }, record)
 }
 
 spec fn is_as_tight(order: [Field], rival: [Field], record: Record) -> Bool {
@@ -92,84 +88,6 @@ fn strictest_first(record: Record, side: Side) -> List<Field> {
 
   record.fields[..record.fixed]
     + record.fields[record.fixed..].sorted_by(field => -field.alignment(side))
-}
-
-// With up to eight free fields, the searches run to their end, so the choice is exact. With up to
-// sixteen, it's worth trying for that.
-const exact_fields = 8
-const few_fields = 16
-
-fn propose(record: Record) -> Suggestion {
-  is_exact = record.fields.size - record.fixed <= exact_fields
-  found = if is_exact {
-    smallest_order(
-      record.fields,
-      record.fixed,
-      max_steps: Int.max_value(),
-      is_busy_first: record.is_busy_first,
-    )
-  } else {
-    smallest_order(record.fields, record.fixed, is_busy_first: record.is_busy_first)
-  }
-
-  // Where the search was cut short, the polish may save more bytes, and those come first.
-  needs_polish = not found.is_smallest or found.fields == record.fields
-  var order = if needs_polish { polished(record, found.fields) } else { found.fields }
-  if not is_never_larger(order, record) {
-    // No way was found to put the busy fields first without growing.
-    order = record.fields
-  } else if is_gain(order, record.fields, record) {
-    order = shortened(record, order, found.is_smallest)
-  }
-
-  Suggestion { fields: order, is_smallest: found.is_smallest }
-}
-
-// An order that's at least as small as `tight`, in as few moves as can be found.
-fn shortened(record: Record, tight: [Field], is_smallest: Bool) -> List<Field> {
-  budget = Budget(record.fields).at_most(both_sizes(tight))
-  free = record.fields.size - record.fixed
-  max_steps = if free <= exact_fields { Int.max_value() } else { 10_000 }
-  if free <= few_fields and shortest_patch(record, budget, max_steps) is some(exact) {
-    return exact
-  }
-
-  if is_smallest {
-    return shortened_around_locks(record, tight) else with_small_holes_closed(record, tight)
-  }
-
-  // Closing the small holes may save bytes that the search missed, and those come first.
-  closed = with_small_holes_closed(record, tight)
-  shortened_around_locks(record, closed) else closed
-}
-
-// An order that's as small as `rival`, in fewer moves.
-fn shortened_around_locks(record: Record, rival: [Field]) -> List<Field>? {
-  if not is_usual_but_for_locks(record) { return none }
-  moves = moved_ids(record.fields, rival).size
-  swept =
-    try sweep_around_locks(record, Budget(record.fields).at_most(both_sizes(rival)), moves - 1)
-  polish(record, swept, :few_moves).fields
-}
-
-// The sweep for small holes can fail around a lock. So it has two rivals: `tight`, and the record's
-// own order after each single move that saves bytes.
-fn with_small_holes_closed(record: Record, tight: [Field]) -> List<Field> {
-  budget = Budget(record.fields).at_most(both_sizes(tight))
-  var best = polish(record, in_tiers(record.fields, record), :few_moves)
-  best.consider(tight, record)
-  if sweep_small_holes(record, budget) is some(swept) { best.consider(swept, record) }
-  polish(record, best.fields, :few_moves).fields
-}
-
-// The better of the record's own order and the search's, once each is polished for fewer straddles.
-fn polished(record: Record, found: [Field]) -> List<Field> {
-  own = polish(record, in_tiers(record.fields, record), :few_straddles)
-  if found == record.fields { return own.fields }
-
-  // A few moves from the present order often do as well as the search's thorough shuffle.
-  shuffled = polish(record, found, :few_straddles)
-  if shuffled.cost < own.cost { shuffled.fields } else { own.fields }
 }
 
 fn keeps_the_rules(order: [Field], record: Record) -> Bool {

@@ -11,6 +11,7 @@ import ./moves { moved_ids }
 import ./pair { Pair, both }
 import ./record { with_move }
 import ./samples { Sample }
+import ./search { smallest_order }
 
 test "the connection loses its holes and its straddles in a few moves" {
   record = Sample.connection.record()
@@ -211,18 +212,6 @@ test "with twenty fields, the polish has time to finish, so an offer for straddl
   }
 }
 
-test "where the search is cut short, a short patch gives up none of the bytes that the polish saves" {
-  set_time_limit(120s)
-  length = each(12, 24, 64)
-  for seed in 0..8 {
-    record = record_of(locked_fields(seed, 64)[..length], fixed: seed % 4)
-    found = smallest_order(record.fields, record.fixed)
-    proposal = propose(record)
-    expect keeps_the_rules(proposal.fields, record)
-    expect both_sizes(proposal.fields) <= both_sizes(polished(record, found.fields))
-  }
-}
-
 test "beside a lock, where one move is enough, at most two are offered" {
   set_time_limit(120s)
   var tried = 0
@@ -328,7 +317,8 @@ test "a long record's busy fields are put first, and stay so through the offers 
         expect not is_scattered(proposal.fields, record.fixed)
       }
 
-      expect suggest(record) == proposal
+      expect suggest(record)
+        == Suggestion { fields: proposal.fields, is_smallest: proposal.is_smallest }
       record.fields = proposal.fields
     }
   }
