@@ -1,11 +1,11 @@
-import ./helpers { plain, record_of }
+import ./helpers { plain, ticked }
 
 // Each letter is a field, and a capital one is busy. Each cut is given as its fields, and then each
 // run's lifted and other fields.
 fn cuts_of(names: Str) -> Text {
   fields =
     List.filled_by(names.size, i => plain(names[i..=i], 1, 1, is_busy: names[i] is 'A'..='Z'))
-  best_cuts(Record { ..record_of(fields), is_busy_first: true })
+  best_cuts(ticked(fields))
     .map(cut => {
       runs = cut.runs.map(run => "{run.lifted}+{run.others}")
       "{cut.fields.map(field => field.name).join("")} {runs.join(" ")}"

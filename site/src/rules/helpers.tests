@@ -27,12 +27,21 @@ pub fn record_of(fields: [Field], fixed: Size = 0) -> Record {
   Record { ..Sample.blank.record(), fields, fixed }
 }
 
+// The same, with "Busy fields first" ticked.
+pub fn ticked(fields: [Field], fixed: Size = 0) -> Record {
+  Record { ..record_of(fields, fixed: fixed), is_busy_first: true }
+}
+
 // The tests measure orders for themselves, so that a slip in a search's sums can't hide.
 pub fn sizes(fields: [Field]) -> (Int, Int) {
   (lay_out(fields, :left).size, lay_out(fields, :right).size)
 }
 
 pub fn both_sizes(fields: [Field]) -> Int { Side.all.sum(side => lay_out(fields, side).size) }
+
+pub fn is_never_larger(order: [Field], record: Record) -> Bool {
+  Side.all.all(side => lay_out(order, side).size <= lay_out(record.fields, side).size)
+}
 
 // Generated fields are small, since that's where padding makes a difference.
 pub type SmallSize = Int where 1 <= it <= 12
