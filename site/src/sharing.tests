@@ -3,7 +3,8 @@ import test_tabs { BrowserTab, open_tab }
 import ./c/declaration { declaration }
 import ./c/drawn { answered_record, drawn_struct }
 import ./c/paste as reader { pasted, questions_in }
-import ./rules/samples { Kind, Sample }
+import ./rules/kind { Kind }
+import ./rules/samples { Sample }
 import ./views/pasting { answer, answered, paste, show }
 import ./views/reading { declared, order, sizes }
 

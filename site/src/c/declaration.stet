@@ -6,7 +6,6 @@ import ../rules/record { Record }
 import ../wording { field_name, record_name }
 import ./members { read_struct }
 import ./notes { notes_on }
-import ./paste { is_answered }
 import ./tokens { joined, tokens_of }
 import ./words { is_legal_name }
 import ./writing { Kept, fresh_code, kept_text, kind_of, with_comments }
@@ -35,7 +34,7 @@ fn pastes_back(text: Str, record: Record, order: [Field]) -> Bool {
   answers = answers_for(text, record)
   found = read_struct(tokens_of(text), answers, record.machines) catch _ { return false }
   found.name == record_name(record)
-    and found.questions.all(question => is_answered(question, answers))
+    and answers.cover(found.questions)
     and found.members.map(member => (member.name, member.shapes, member.count))
       == order.map(field => (field_name(field), field.shapes, field.count))
 }

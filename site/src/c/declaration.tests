@@ -1,5 +1,6 @@
 import ../rules/helpers { usual }
-import ../rules/samples { Kind, Sample }
+import ../rules/kind { Kind }
+import ../rules/samples { Sample }
 import ../rules/source { Frame }
 import ./cases { ring, session }
 import ./pasting { notes_of, over, text_of }

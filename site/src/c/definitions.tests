@@ -1,6 +1,7 @@
 import random
+import ../rules/kind { Kind }
 import ../rules/record { Record }
-import ../rules/samples { Kind, Sample }
+import ../rules/samples { Sample }
 import ./paste { questions_in }
 import ./pasting { notes_of, over, text_of }
 

@@ -1,7 +1,6 @@
 // Which answers go out in a link, and what becomes of one's own when a link is opened.
-import ../rules/answers { Answers }
+import ../rules/answers { Answers, Question }
 import ../rules/record { Record }
-import ./members { Question }
 import ./writing { questions_of }
 
 // The other answers are from earlier structs, whose names may be secret.

@@ -1,10 +1,10 @@
 // Reads a struct's members, and sizes each as it goes, so that the first line that's wrong in any
 // way is the one that's refused.
-import ../rules/answers { Answers }
+import ../rules/answers { Answers, Question }
 import ../rules/field { Alignment, Count, Shape }
+import ../rules/kind { Kind }
 import ../rules/machine { Machine }
 import ../rules/pair { Pair, Side, both }
-import ../rules/samples { Kind }
 import ./body { Body, Member, Span }
 import ./cursor { Cursor, Refusal }
 import ./tokens { Token }
@@ -12,8 +12,6 @@ import ./words {
   Meaning, is_legal_name, meaning_of_typedef, meaning_of_words, plain_number, qualifiers,
   type_words,
 }
-
-pub type Question = shapes_of(type_name: Text) | length_of(text: Text)
 
 // Whatever has no answer counts as 1, so a limit that's passed would be passed with any answer.
 // `questions` has all that the text depends on, answered or not.

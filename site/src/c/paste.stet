@@ -1,9 +1,9 @@
 // What a pasted struct does to the record that's being edited.
-import ../rules/answers { Answers }
+import ../rules/answers { Answers, Question }
 import ../rules/field { Field }
 import ../rules/record { Fields, Record }
 import ../wording { field_name }
-import ./members { Question, read_struct }
+import ./members { read_struct }
 import ./sources { sources_of }
 import ./tokens { tokens_of }
 
@@ -13,18 +13,11 @@ pub fn questions_in(text: Str, record: Record) -> List<Question> {
   read_struct(tokens_of(text), Answers {}, record.machines).questions
 }
 
-pub fn is_answered(question: Question, answers: Answers) -> Bool {
-  match question {
-    :shapes_of(name) => answers.types.has(name)
-    :length_of(text) => answers.lengths.has(text)
-  }
-}
-
 // It's none while a question has no answer, since nothing may be guessed.
 pub fn pasted(text: Str, answers: Answers, record: Record) -> Record? {
   tokens = tokens_of(text)
   found = read_struct(tokens, answers, record.machines)
-  if not found.questions.all(question => is_answered(question, answers)) { return none }
+  if not answers.cover(found.questions) { return none }
   (frame, sources) = sources_of(tokens, found.members)
   fields = List.filled_by(found.members.size, id => {
     member = found.members[id]

@@ -1,6 +1,7 @@
+import ../rules/kind { Kind }
 import ../rules/layout { lay_out }
 import ../rules/pair { Side }
-import ../rules/samples { Kind, Sample }
+import ../rules/samples { Sample }
 import ./cases { peer, ring }
 import ./pasting { over }
 

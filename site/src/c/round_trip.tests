@@ -3,10 +3,10 @@ import json
 import random { Rng }
 import ../rules/answers { Answers }
 import ../rules/field { Field, Shape }
+import ../rules/kind { Kind }
 import ../rules/layout { lay_out }
 import ../rules/pair { Side, both }
 import ../rules/record { Record }
-import ../rules/samples { Kind }
 import ./drawn { answered_record, drawn_struct, offsets_of }
 import ./paste { pasted }
 import ./pasting { notes_of, over, text_of }

@@ -1,5 +1,5 @@
 // What single words and numbers mean in C, as the kernel writes it.
-import ../rules/samples { Kind }
+import ../rules/kind { Kind }
 import ./tokens { word_bytes }
 
 pub const qualifiers: [Str] = ["const", "volatile", "__rcu", "__user", "__iomem"]

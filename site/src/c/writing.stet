@@ -1,12 +1,12 @@
 // Writes one field as C: in its own text if that still fits it, and otherwise afresh.
+import ../rules/answers { Question }
 import ../rules/field { Field, Shape }
+import ../rules/kind { Kind }
 import ../rules/pair { Pair, Side }
 import ../rules/record { Record }
-import ../rules/samples { Kind }
 import ../rules/source { Source }
 import ../wording { field_name, machine_name }
-import ./members { Question, Struct, read_struct }
-import ./paste { is_answered }
+import ./members { Struct, read_struct }
 import ./tokens { Token, comments_in, joined, tokens_of }
 
 // `names` are all that the text declares in the record, and `questions` what its sizes depend on.
@@ -18,10 +18,7 @@ pub fn kept_text(field: Field, record: Record) -> Kept? {
   source = try field.source
   found = try read_alone(source, record)
   [member] = found.members else return none
-  if member.shapes != field.shapes
-      or not found.questions.all(it => is_answered(it, record.answers)) {
-    return none
-  }
+  if member.shapes != field.shapes or not record.answers.cover(found.questions) { return none }
 
   (name, span) = (field_name(field), member.span)
   var tokens = tokens_alone(source), names = member.names()

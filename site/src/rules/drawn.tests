@@ -3,9 +3,9 @@
 import random { Rng }
 import ./field { Field, Shape }
 import ./helpers { record_of }
+import ./kind { Kind }
 import ./pair { Pair }
 import ./record { Record }
-import ./samples { Kind }
 
 // As long as real records are, so that the limits on steps and work come into play.
 pub type Length = Int where 20 <= it <= 64

@@ -1,9 +1,10 @@
 import ./field { Alignment, Count, Field, ItemSize, Shape }
+import ./kind { Kind }
 import ./layout { lay_out }
 import ./machine { Machine }
 import ./pair { Pair, Side, both }
 import ./record { Record }
-import ./samples { Kind, Sample }
+import ./samples { Sample }
 
 // A field that's the same on both machines. Its id is the first letter of its name.
 pub fn plain(

@@ -1,5 +1,6 @@
 // Records to start from. Heron is a 64-bit machine, and Wren is a 32-bit one.
-import ./field { Alignment, Count, Field, ItemSize, Shape }
+import ./field { Count, Field, Shape }
+import ./kind { Kind, shapes_of }
 import ./machine { Machine }
 import ./pair { Pair }
 import ./record { Record }
@@ -9,24 +10,6 @@ pub table Sample | title: Str {
   packet_queue   | "A queue with a lock on its own line"
   sensor_frame   | "A frame that the machines disagree on"
   blank          | "An empty record"
-}
-
-// The usual kinds of field, with their sizes and alignments on Heron and on Wren.
-pub table Kind | left: (ItemSize, Alignment) | right: (ItemSize, Alignment) {
-  u8           | (1, 1)                      | (1, 1)
-  u16          | (2, 2)                      | (2, 2)
-  u32          | (4, 4)                      | (4, 4)
-  u64          | (8, 8)                      | (8, 4)
-  pointer      | (8, 8)                      | (4, 4)
-}
-
-pub fn Kind.shapes(self) -> Pair<Shape> { shapes_of(@left, @right) }
-
-fn shapes_of(left: (ItemSize, Alignment), right: (ItemSize, Alignment)) -> Pair<Shape> {
-  Pair {
-    left: Shape { size: left.0, alignment: left.1 },
-    right: Shape { size: right.0, alignment: right.1 },
-  }
 }
 
 pub fn Sample.record(self) -> Record {

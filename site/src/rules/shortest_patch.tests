@@ -3,10 +3,11 @@ import ./field { Shape }
 import ./helpers {
   Sketch, expected_straddles, fields_of, is_scattered, record_of, sizes, straddle_tolerance, usual,
 }
+import ./kind { Kind }
 import ./machine { Machine }
 import ./moves { moved_ids }
 import ./pair { Side }
-import ./samples { Kind, Sample }
+import ./samples { Sample }
 import ./search { smallest_order }
 import ./suggestion { suggest }
 

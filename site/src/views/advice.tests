@@ -1,6 +1,7 @@
 import test_tabs { css, open_tab }
 import ../rules/helpers { Sketch, fields_of, made_worse, plain, record_of, usual }
-import ../rules/samples { Kind, Sample }
+import ../rules/kind { Kind }
+import ../rules/samples { Sample }
 import ../rules/suggestion { suggest }
 import ./opening { open_with, store }
 import ./reading { order, sizes }

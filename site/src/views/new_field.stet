@@ -2,11 +2,11 @@
 import browser
 import storage
 import ../rules/field { Field }
+import ../rules/kind { Kind }
 import ../rules/layout { lay_out }
 import ../rules/pair { Side }
 import ../rules/placement { best_position, with_field }
 import ../rules/record { Record, max_fields }
-import ../rules/samples { Kind }
 import ../wording { counted, field_name, machine_name, memory_between, straddle_warning }
 import ../workspace
 import ./field_boxes { FieldBoxes, Headings }

@@ -2,8 +2,9 @@ import json
 import random
 import test_tabs { BrowserTab, css, open_tab }
 import ../rules/field { Field }
+import ../rules/kind { Kind }
 import ../rules/record { Record }
-import ../rules/samples { Kind, Sample }
+import ../rules/samples { Sample }
 import ./reading { sizes }
 
 with test_tabs

@@ -1,6 +1,5 @@
 // The boxes in which a pasted struct's questions are answered.
-import ../c/members { Question }
-import ../rules/answers { Answers }
+import ../rules/answers { Answers, Question }
 import ../rules/field { Alignment, Count, ItemSize, Shape }
 import ../rules/pair { Pair, Side, both }
 import ../wording { machine_name }
