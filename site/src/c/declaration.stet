@@ -8,7 +8,7 @@ import ./members { read_struct }
 import ./notes { notes_on }
 import ./tokens { joined, tokens_of }
 import ./words { is_legal_name }
-import ./writing { Kept, fresh_code, kept_text, kind_of, with_comments }
+import ./writing { Entry, entry_for, fresh_code, kind_of, with_comments }
 
 // `notes` say what she has to check or mend in the text. Only a link or a saved record that was
 // edited by hand should be `damaged`.
@@ -17,16 +17,17 @@ pub type Declaration = text(code: Text, notes: List<Text>) | rename(sentences: L
 // A type that's named for a field that no button fits. `code` is that field's statement.
 data MadeUp { name: Text, shapes: Pair<Shape>, code: Text }
 
-data Draft { text: Text, names: List<Text>, made_up: List<MadeUp>, kept: List<Kept?> }
+data Draft { text: Text, names: List<Text>, made_up: List<MadeUp> }
 
 pub fn declaration(record: Record, order: [Field]) -> Declaration {
   claim if result is :text(text, _) { pastes_back(text, record, order) }
 
-  draft = draft_of(record, order)
+  entries = order.map(field => entry_for(field, record))
+  draft = draft_of(record, entries)
   sentences = renamings(record_name(record), draft.names)
   if not sentences.is_empty() { return :rename(sentences) }
   if not pastes_back(draft.text, record, order) { return :damaged }
-  :text(draft.text, notes_on(order, draft.kept))
+  :text(draft.text, notes_on(entries))
 }
 
 // With the answers that come filled in, the text gives just these fields, in this order.
@@ -43,27 +44,31 @@ fn pastes_back(text: Str, record: Record, order: [Field]) -> Bool {
 // each made-up type whose line the text has just as the Declaration gives it.
 pub fn answers_for(text: Str, record: Record) -> Answers {
   var answers = record.answers
-  for made_up in draft_of(record, record.fields).made_up {
+  entries = record.fields.map(field => entry_for(field, record))
+  for made_up in draft_of(record, entries).made_up {
     if text.contains(made_up.code) { answers.types[made_up.name] = made_up.shapes }
   }
 
   answers
 }
 
-fn draft_of(record: Record, order: [Field]) -> Draft {
-  kept = order.map(field => kept_text(field, record))
-  var draft = Draft { text: "{opening_of(record)}\n", names: [], made_up: [], kept }
-  for i, field in order {
-    if kept[i] is some(own) {
-      draft.text += "{own.text}\n"
-      draft.names.extend(own.names)
-    } else {
-      name = made_up_name(field, kept, record.answers)
-      code = fresh_code(field, name, record)
-      draft.text += "{with_comments(code, field)}\n"
-      draft.names.push(field_name(field))
-      if kind_of(field) is none {
-        draft.made_up.push(MadeUp { name, shapes: field.shapes, code })
+fn draft_of(record: Record, entries: [Entry]) -> Draft {
+  var draft = Draft { text: "{opening_of(record)}\n", names: [], made_up: [] }
+  for entry in entries {
+    field = entry.field
+    match entry.writing {
+      :kept(own) => {
+        draft.text += "{own.text}\n"
+        draft.names.extend(own.names)
+      }
+      :afresh(is_signed) => {
+        name = made_up_name(field, entries, record.answers)
+        code = fresh_code(field, is_signed, name, record)
+        draft.text += "{with_comments(code, field)}\n"
+        draft.names.push(field_name(field))
+        if kind_of(field) is none {
+          draft.made_up.push(MadeUp { name, shapes: field.shapes, code })
+        }
       }
     }
   }
@@ -80,10 +85,10 @@ fn opening_of(record: Record) -> Text {
 
 // One name can't have two sizes, so it gets a number if another field's text has a different use
 // for it.
-fn made_up_name(field: Field, kept: [Kept?], answers: Answers) -> Text {
+fn made_up_name(field: Field, entries: [Entry], answers: Answers) -> Text {
   var name = "{field_name(field)}_type", number = 1
   while answers.types.get(name) != field.shapes
-      and kept.any(it => it is some(other) and other.questions.has(:shapes_of(name))) {
+      and entries.any(it => it.writing is :kept(other) and other.questions.has(:shapes_of(name))) {
     number += 1
     name = "{field_name(field)}_type{number}"
   }

@@ -1,7 +1,8 @@
 // Which answers go out in a link, and what becomes of one's own when a link is opened.
 import ../rules/answers { Answers, Question }
+import ../rules/field { Field }
 import ../rules/record { Record }
-import ./writing { questions_of }
+import ./reading { reading_of }
 
 // The other answers are from earlier structs, whose names may be secret.
 pub fn with_asked_answers(record: Record) -> Record {
@@ -26,6 +27,11 @@ pub fn with_asked_answers(record: Record) -> Record {
 
 spec fn asks(record: Record, question: Question) -> Bool {
   any field in record.fields { questions_of(field, record).has(question) }
+}
+
+// What a field's pasted text asks, even while the field is written afresh.
+fn questions_of(field: Field, record: Record) -> List<Question> {
+  reading_of(field, record)?.found.questions else []
 }
 
 // Her own answers still come filled in after she opens a link, unless it has others for them.

@@ -1,19 +1,18 @@
 // The notes above the Declaration, which say what she has to check or mend in it.
 import ../rules/field { Field }
 import ../wording { field_name }
-import ./definitions { usage_of }
-import ./writing { Kept }
+import ./definitions { Usage, usage_of }
+import ./writing { Entry }
 
-// `kept` has each field's own text, or none if it's written afresh.
-pub fn notes_on(order: [Field], kept: [Kept?]) -> List<Text> {
-  on_replaced_types(order, kept) + on_definitions(order, kept)
+pub fn notes_on(entries: [Entry]) -> List<Text> {
+  on_replaced_types(entries) + on_definitions(entries)
 }
 
-fn on_replaced_types(order: [Field], kept: [Kept?]) -> List<Text> {
+fn on_replaced_types(entries: [Entry]) -> List<Text> {
   var names = List<Text>()
-  for i, field in order {
-    if field.source is some(source) and (kept[i] is none or source.is_retyped) {
-      names.push(quoted(field))
+  for entry in entries {
+    if entry.field.source is some(source) and (entry.writing is :afresh(_) or source.is_retyped) {
+      names.push(quoted(entry.field))
     }
   }
 
@@ -24,18 +23,17 @@ fn on_replaced_types(order: [Field], kept: [Kept?]) -> List<Text> {
   }
 }
 
-fn on_definitions(order: [Field], kept: [Kept?]) -> List<Text> {
-  usages =
-    List.filled_by(order.size, i => usage_of(kept[i]?.text else (order[i].source?.code else "")))
+fn on_definitions(entries: [Entry]) -> List<Text> {
+  usages = entries.map(entry => usage_in(entry))
   var notes = List<Text>()
-  for i, field in order {
-    if kept[i] is none { continue }
+  for i, user in entries {
+    if user.writing is :afresh(_) { continue }
     needs = usages[i].needs.keys()
-    for j, definer in order {
+    for j, definer in entries {
       needed = needs.filter(name => usages[j].defines.has(name))
       if needed.is_empty() { continue }
-      start = "{quoted(field)} needs {listed(needed)}, which {quoted(definer)}"
-      if kept[j] is none {
+      start = "{quoted(user.field)} needs {listed(needed)}, which {quoted(definer.field)}"
+      if definer.writing is :afresh(_) {
         notes.push(
           "{start} defined before its type was replaced. That definition has to move up, above the struct."
         )
@@ -46,6 +44,14 @@ fn on_definitions(order: [Field], kept: [Kept?]) -> List<Text> {
   }
 
   notes
+}
+
+// A field that's written afresh defines nothing now, but its old text says what's been lost.
+fn usage_in(entry: Entry) -> Usage {
+  match entry.writing {
+    :kept(own) => usage_of(own.text)
+    :afresh(_) => usage_of(entry.field.source?.code else "")
+  }
 }
 
 fn quoted(field: Field) -> Text { "“{field_name(field)}”" }

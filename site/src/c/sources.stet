@@ -29,11 +29,10 @@ pub fn sources_of(tokens: [Token], members: [Member]) -> (Frame, List<Source>) {
     if first_on_line is some(at) { sources[at].after += gap.ending } else { opening += gap.ending }
 
     if is_first and gap.lead is some(lead) { indent = indent_of(lead) }
-    var code = indent + (gap.lead else "").trim_start()
-    if not is_first { code += type_again(tokens[span.from..=span.type_end]) }
+    shared = if is_first { TypeAgain {} } else { type_again(tokens[span.from..=span.type_end]) }
+    var code = indent + (gap.lead else "").trim_start() + shared.text
     code += tokens[start].text + joined(tokens[start + 1..span.end]) + tokens[span.end].space + ";"
-    is_retyped = not is_first and loses_its_type(tokens[span.from..span.type_end])
-    sources.push(Source { above: gap.above, code, after: "", is_retyped })
+    sources.push(Source { above: gap.above, code, after: "", is_retyped: shared.is_stand_in })
 
     if i == 0 or gap.lead is not none or tokens[start].line < tokens[span.end].line {
       first_on_line = i
@@ -49,10 +48,15 @@ pub fn sources_of(tokens: [Token], members: [Member]) -> (Frame, List<Source>) {
 
 fn indent_of(line: Str) -> Text { line[..line.size - line.trim_start().size] }
 
+// `is_stand_in` says that C takes the text for another type than the first field's.
+data TypeAgain { text: Text = "", is_stand_in: Bool = false }
+
 // The type for a later field of `u8 a, b;`, given its tokens and one more. The first field has the
-// comments, and C lets only that one define a tag or an enum's constants.
-fn type_again(tokens: [Token]) -> Text {
-  var text = "", is_in_enum = false
+// comments, and C lets only that one define a tag or an enum's constants. So an enum goes by its
+// tag alone, which is the same type. The stand-ins are int for an enum with no tag, and a copy of a
+// struct's or union's body.
+fn type_again(tokens: [Token]) -> TypeAgain {
+  var text = "", is_stand_in = false, is_in_enum = false
   for i, token in tokens[..tokens.size - 1] {
     starts_body = tokens[i + 1].text == "\{"
     if is_in_enum
@@ -60,21 +64,17 @@ fn type_again(tokens: [Token]) -> Text {
       is_in_enum = token.text != "}"
       if not is_in_enum and tokens[i + 1].space.is_empty() { text += " " }
     } else if not (starts_body and i > 0 and tokens[i - 1].text is "struct" | "union") {
+      becomes_int = starts_body and token.text == "enum"
       text += without_comments(token.space)
-      text += if starts_body and token.text == "enum" { "int" } else { token.text }
+      text += if becomes_int { "int" } else { token.text }
+      if becomes_int or token.text == "\{" { is_stand_in = true }
     }
   }
 
   // Tabs that line the names up are kept.
   space = tokens[tokens.size - 1].space
-  text.trim() + if space.is_blank() and space != "" and not space.has('\n') { space } else { " " }
-}
-
-// Of the types with a body, `type_again` can only give an enum with a tag as the same type. To C, a
-// copy of a struct's or union's body is another.
-fn loses_its_type(tokens: [Token]) -> Bool {
-  brace = tokens.find_where(token => token.text == "\{") else return false
-  brace < 2 or tokens[brace - 2].text != "enum"
+  gap = if space.is_blank() and space != "" and not space.has('\n') { space } else { " " }
+  TypeAgain { text: text.trim() + gap, is_stand_in }
 }
 
 fn without_comments(space: Str) -> Text {

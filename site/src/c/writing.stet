@@ -1,27 +1,41 @@
 // Writes one field as C: in its own text if that still fits it, and otherwise afresh.
-import ../rules/answers { Question }
+import ../rules/answers { Answers, Question }
 import ../rules/field { Field, Shape }
 import ../rules/kind { Kind }
 import ../rules/pair { Pair, Side }
 import ../rules/record { Record }
 import ../rules/source { Source }
 import ../wording { field_name, machine_name }
-import ./members { Struct, read_struct }
+import ./reading { Reading, reading_of }
 import ./tokens { Token, comments_in, joined, tokens_of }
+
+// A field, and how the Declaration writes it.
+pub data Entry { field: read Field, writing: Writing }
+
+pub type Writing = kept(Kept) | afresh(is_signed: Bool)
 
 // `names` are all that the text declares in the record, and `questions` what its sizes depend on.
 pub data Kept { text: Text, names: List<Text>, questions: List<Question> }
 
-// A pasted field's text, with its present name and count. It's none if the text, with the record's
-// answers and line sizes, no longer gives the field's sizes and alignments.
-pub fn kept_text(field: Field, record: Record) -> Kept? {
-  source = try field.source
-  found = try read_alone(source, record)
+pub fn entry_for(field: Field, record: Record) -> Entry {
+  (some(source), some(reading)) = (field.source, reading_of(field, record))
+    else return Entry { field, writing: :afresh(false) }
+
+  // The int that stands in for a shared enum isn't what she pasted.
+  is_signed = reading.found.members.any(member => member.is_signed) and not source.is_retyped
+  kept = kept_text(field, source, reading, record.answers)
+  Entry { field, writing: if kept is some(own) { :kept(own) } else { :afresh(is_signed) } }
+}
+
+// A pasted field's text, with its present name and count. It's none if the text no longer gives the
+// field's sizes and alignments.
+fn kept_text(field: Field, source: Source, take reading: Reading, answers: Answers) -> Kept? {
+  var Reading { tokens, found } = take reading
   [member] = found.members else return none
-  if member.shapes != field.shapes or not record.answers.cover(found.questions) { return none }
+  if member.shapes != field.shapes or not answers.cover(found.questions) { return none }
 
   (name, span) = (field_name(field), member.span)
-  var tokens = tokens_alone(source), names = member.names()
+  var names = member.names()
   if field.count > 1 and not member.inner_names.is_empty() {
     // An array of unions needs a name of its own.
     tokens[span.end - 1].text += " {name}[{field.count}]"
@@ -37,19 +51,6 @@ pub fn kept_text(field: Field, record: Record) -> Kept? {
   text = source.above + joined(tokens[span.from..=span.end]) + source.after
   Kept { text, names, questions: found.questions }
 }
-
-// What a field's pasted text asks, even while the field is written afresh.
-pub fn questions_of(field: Field, record: Record) -> List<Question> {
-  source = field.source else return []
-  read_alone(source, record)?.questions else []
-}
-
-// Reads a field's text as if it were a struct's only member.
-fn read_alone(source: Source, record: Record) -> Struct? {
-  read_struct(tokens_alone(source), record.answers, record.machines) catch _ { none }
-}
-
-fn tokens_alone(source: Source) -> List<Token> { tokens_of("struct s \{{source.code}};") }
 
 // `tokens` are a name and its lengths. One number takes their place, and any comments there stay.
 fn set_count(edit tokens: [Token], count: Int) {
@@ -70,12 +71,12 @@ pub fn kind_of(field: Field) -> Kind? {
 }
 
 // A field's statement in a type that the page chose, which is `made_up` if no button fits.
-pub fn fresh_code(field: Field, made_up: Str, record: Record) -> Text {
+pub fn fresh_code(field: Field, is_signed: Bool, made_up: Str, record: Record) -> Text {
   declarator = field_name(field) + if field.count > 1 { "[{field.count}]" } else { "" }
   kind =
     kind_of(field) else return "{made_up} {declarator}; {numbers_comment(field.shapes, record)}"
 
-  "{type_for(kind, was_pasted_signed(field, record))}{declarator};"
+  "{type_for(kind, is_signed)}{declarator};"
 }
 
 table type_for(kind: Kind, is_signed: Bool) -> Str {
@@ -89,13 +90,6 @@ table type_for(kind: Kind, is_signed: Bool) -> Str {
   :u32     | true  => "s32 "
   :u64     | true  => "s64 "
   :pointer | true  => "long "
-}
-
-// The int that stands in for a shared enum isn't what she pasted.
-fn was_pasted_signed(field: Field, record: Record) -> Bool {
-  source = field.source else return false
-  found = read_alone(source, record) else return false
-  found.members.any(member => member.is_signed) and not source.is_retyped
 }
 
 fn numbers_comment(shapes: Pair<Shape>, record: Record) -> Text {
