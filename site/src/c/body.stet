@@ -1,6 +1,7 @@
 // The members between a pair of braces, within the page's limits.
 import ../rules/field { Alignment, Count, ItemSize, Shape }
 import ../rules/layout { round_up }
+import ../rules/limits { Quantity }
 import ../rules/pair { Pair, Side, both }
 import ../rules/record { max_fields }
 import ./cursor { Refusal }
@@ -61,7 +62,7 @@ pub fn Body.shapes(self, least: Pair<Alignment>, line: Int) -> Pair<Shape> {
   alignments = both(side => max(@alignments.at(side), least.at(side)))
   sizes = both(side => round_up(@ends.at(side), alignments.at(side)))
   (some(left), some(right)) = (ItemSize.of(sizes.left), ItemSize.of(sizes.right)) else {
-    why = "A size is from 1 to 9,999 bytes, and this takes the inner struct or union past that."
+    why = "{Quantity.size.rule}, and this takes the inner struct or union past that."
     fail Refusal { line, why }
   }
 

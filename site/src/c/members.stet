@@ -1,8 +1,9 @@
 // Reads a struct's members, and sizes each as it goes, so that the first line that's wrong in any
 // way is the one that's refused.
 import ../rules/answers { Answers, Question }
-import ../rules/field { Alignment, Count, Shape }
+import ../rules/field { Alignment, Count, Shape, alignment_sentence }
 import ../rules/kind { Kind }
+import ../rules/limits { Quantity }
 import ../rules/machine { Machine }
 import ../rules/pair { Pair, Side, both }
 import ./body { Body, Member, Span }
@@ -151,7 +152,7 @@ fn Reader.least_alignments(edit self) -> Pair<Alignment> {
       least = both(side => max(least.at(side), Alignment(@machines.at(side).line_size)))
     } else if @cursor.eat("__aligned") {
       @cursor.need("(")
-      wrong = @cursor.refusal("An alignment is a plain number: a power of two, up to 4,096.")
+      wrong = @cursor.refusal(alignment_sentence)
       wanted = Alignment.of(plain_number(@cursor.next().text) else fail wrong) else fail wrong
       @cursor.step()
       @cursor.need(")")
@@ -260,7 +261,7 @@ fn Reader.times_length(edit self, count: Count) -> Count {
   (from, line) = (@cursor.at, @cursor.next().line)
   @cursor.skip_group()
   inside = copy @cursor.tokens[from + 1..@cursor.at - 1]
-  beyond = Refusal { line, why: "A count is from 1 to 9,999." }
+  beyond = Refusal { line, why: Quantity.count.sentence() }
   length: Int = match inside.map(token => token.sort) {
     [] => 0
     [:number] => plain_number(inside[0].text) else fail beyond

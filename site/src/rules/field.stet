@@ -1,13 +1,16 @@
 import json { Json }
+import ./limits { max_count, max_item_size }
 import ./pair { Pair, Side }
 import ./source { Source }
 
-// These limits keep the memory of a billion records within an Int.
-pub type ItemSize = Int where 1 <= it <= 9999, "A size is from 1 to 9,999 bytes."
-pub type Count = Int where 1 <= it <= 9999, "A count is from 1 to 9,999."
+pub type ItemSize = Int where 1 <= it <= max_item_size
+pub type Count = Int where 1 <= it <= max_count
 
 pub type Alignment = Int
   where it is 1 | 2 | 4 | 8 | 16 | 32 | 64 | 128 | 256 | 512 | 1024 | 2048 | 4096
+
+pub const all_alignments: [Alignment] = [1, 2, 4, 8, 16, 32, 64, 128, 256, 512, 1024, 2048, 4096]
+pub const alignment_sentence = "An alignment is a plain number: a power of two, up to 4,096."
 
 // What one of a field's items looks like on one machine.
 pub data Shape is Json { size: ItemSize, alignment: Alignment }

@@ -1,5 +1,6 @@
 // An invented machine, and how records fill its memory pages.
 import json { Json }
+import ./limits { max_copies }
 
 pub type LineSize = Int where it is 16 | 32 | 64 | 128 | 256
 
@@ -8,7 +9,7 @@ pub type LineSize = Int where it is 16 | 32 | 64 | 128 | 256
 pub type PageSize = Int where it is 4096 | 8192 | 16_384 | 32_768 | 65_536
 
 // How many times the record exists in memory.
-pub type Copies = Int where 1 <= it <= 1_000_000_000, "There can be from 1 to a billion copies."
+pub type Copies = Int where 1 <= it <= max_copies
 
 pub data Machine is Json { name: Text, line_size: LineSize, page_size: PageSize }
 

@@ -1,13 +1,11 @@
 // The boxes in which one field is entered, and their headings.
 import icons { Icon }
-import ../rules/field { Alignment, Field, Shape }
+import ../rules/field { Field, Shape, all_alignments }
 import ../rules/pair { Side }
 import ../wording { machine_name }
 import ../workspace
 import ./number_box { NumberBox }
 import ./tint { hue_of }
-
-pub const alignments: [Alignment] = [1, 2, 4, 8, 16, 32, 64, 128, 256, 512, 1024, 2048, 4096]
 
 // Each box has a full label of its own, so a screen reader doesn't need these.
 pub view Headings() {
@@ -92,7 +90,7 @@ view ShapeBoxes(edit shape: Shape, subject: Str, side: Side, on.refuse: Bool) {
       on.refuse={on.refuse(value)}
     />
     <select aria-label="Alignment of {@whose}" value={edit @shape.alignment}>
-      for alignment in alignments { <option value="{alignment}">"{alignment}"</option> }
+      for alignment in all_alignments { <option value="{alignment}">"{alignment}"</option> }
     </select>
   </div>
 }

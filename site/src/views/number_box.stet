@@ -2,12 +2,7 @@
 // words. It's a text field, since Chromium's number fields drop the k of "4k" without telling the
 // page.
 import widgets/floating
-
-pub table Quantity | most: Int     | limits: Str {
-  size             | 9999          | "A size is from 1 to 9,999 bytes."
-  count            | 9999          | "A count is from 1 to 9,999."
-  copies           | 1_000_000_000 | "There can be from 1 to a billion copies."
-}
+import ../rules/limits { Quantity }
 
 // Only the box that has the focus can be refusing, so they can share an id.
 const sentence_id = "refusal"
@@ -79,7 +74,7 @@ pub view NumberBox(
       popup_class="refusal"
       stops_clicks={false}
     >
-      <span role="alert">{quantity.limits}</span>
+      <span role="alert">{quantity.sentence()}</span>
     </floating.Panel>
   }
 }

@@ -1,10 +1,9 @@
 // The boxes in which a pasted struct's questions are answered.
 import ../rules/answers { Answers, Question }
-import ../rules/field { Alignment, Count, ItemSize, Shape }
+import ../rules/field { Alignment, Count, ItemSize, Shape, all_alignments }
 import ../rules/pair { Pair, Side, both }
 import ../wording { machine_name }
 import ../workspace
-import ./field_boxes { alignments }
 import ./number_box { NumberBox }
 
 // What's in one question's boxes, any of which may be blank. A type has shapes, and an array a
@@ -106,7 +105,7 @@ view ShapeReply(edit shape: DraftShape, subject: Str, side: Side, on.refuse: Boo
       "Align"
       <select aria-label="Alignment of {subject} on {@machine}" value={edit @shape.alignment}>
         <option value=""></option>
-        for alignment in alignments { <option value="{alignment}">"{alignment}"</option> }
+        for alignment in all_alignments { <option value="{alignment}">"{alignment}"</option> }
       </select>
     </label>
   </div>
