@@ -13,7 +13,7 @@
   gap: 0 2px;
 }
 
-.boxes :global(input), .boxes select {
+.boxes :global(input), .boxes :global(select) {
   width: 100%;
   min-width: 0;
   height: 1.75rem;
@@ -24,7 +24,7 @@
   font: 0.8rem var(--mono);
 }
 
-.boxes select {
+.boxes :global(select) {
   padding-left: 0.35rem;
   background-position: right 8px center, right 4px center;
   background-size: 4px 4px;

@@ -1,10 +1,11 @@
 // The boxes in which one field is entered, and their headings.
 import icons { Icon }
-import ../rules/field { Field, Shape, all_alignments }
+import ../rules/field { Field }
 import ../rules/pair { Side }
 import ../wording { machine_name }
 import ../workspace
 import ./number_box { NumberBox }
+import ./shape_boxes { ShapeBoxes, filled_with }
 import ./tint { hue_of }
 
 // Each box has a full label of its own, so a screen reader doesn't need these.
@@ -50,18 +51,17 @@ pub view FieldBoxes(edit field: Field, subject: Str, on.revise, on.refuse: Bool)
       on.enter={@field.count = value}
       on.refuse={on.refuse(value)}
     />
-    <ShapeBoxes
-      shape={edit @field.shapes.left}
-      subject={subject}
-      side={:left}
-      on.refuse={on.refuse(value)}
-    />
-    <ShapeBoxes
-      shape={edit @field.shapes.right}
-      subject={subject}
-      side={:right}
-      on.refuse={on.refuse(value)}
-    />
+    for side in Side.all {
+      <div class="shape">
+        <ShapeBoxes
+          shape={filled_with(@field.shapes.at(side))}
+          subject={subject}
+          side={side}
+          on.enter={if value.full() is some(shape) { @field.shapes.at(side) = shape }}
+          on.refuse={on.refuse(value)}
+        />
+      </div>
+    }
     <button
       type="button"
       class="ghost icon toggle busy"
@@ -75,22 +75,5 @@ pub view FieldBoxes(edit field: Field, subject: Str, on.revise, on.refuse: Bool)
     >
       <Icon name={icons.flame}/>
     </button>
-  </div>
-}
-
-view ShapeBoxes(edit shape: Shape, subject: Str, side: Side, on.refuse: Bool) {
-  live whose = "{subject} on {machine_name(workspace.record, side)}"
-
-  <div class="shape">
-    <NumberBox
-      aria-label="Size of {@whose}"
-      number={@shape.size}
-      quantity={:size}
-      on.enter={@shape.size = value}
-      on.refuse={on.refuse(value)}
-    />
-    <select aria-label="Alignment of {@whose}" value={edit @shape.alignment}>
-      for alignment in all_alignments { <option value="{alignment}">"{alignment}"</option> }
-    </select>
   </div>
 }

@@ -156,6 +156,28 @@ test "an answer is taken as written, or refused in words" {
   expect sizes(tab) == ["6", "6"]
 }
 
+test "a type's boxes are a field's, but only a question's can be left blank" {
+  set_time_limit(3m)
+  tab = open_tab("/")
+  expect not tab.overflows_horizontally(css("html"))
+  paste(tab, "struct s \{ lock_t a; };")
+  expect tab.count(css(".reply option[value='']")) == 2
+  expect tab.count(css(".boxes option[value='']")) == 0
+  answer(tab, "lock_t", "12 4 6 2")
+  tab.type("Size of lock_t on Wren", "4k")
+  tab.click(show)
+  expect tab.is_visible("A size is from 1 to 9,999 bytes.")
+
+  tab.press("tab")
+  tab.type("Alignment of lock_t on Wren", "")
+  tab.click(show)
+  expect answered(tab, "lock_t") == "12 4 6"
+  expect tab.is_visible("Every box needs a number, since nothing is guessed.")
+  tab.type("Alignment of lock_t on Wren", "4")
+  tab.click(show)
+  expect sizes(tab) == ["12", "8"]
+}
+
 test "a struct can be pasted with the keyboard alone" {
   set_time_limit(3m)
   tab = open_tab("/")

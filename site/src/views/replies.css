@@ -26,21 +26,21 @@ code {
   gap: 4px;
 }
 
-label {
+.reply :global(label) {
   gap: 2px;
   color: var(--muted-foreground);
   font-size: 0.78rem;
   overflow-wrap: anywhere;
 }
 
-label :global(input), select {
+.reply :global(input), .reply :global(select) {
   width: 100%;
   min-width: 0;
   padding-inline: 0.4rem;
   font-family: var(--mono);
 }
 
-select {
+.reply :global(select) {
   background-position: right 8px center, right 4px center;
   background-size: 4px 4px;
 }
