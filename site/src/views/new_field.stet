@@ -10,6 +10,7 @@ import ../rules/record { Record, max_fields }
 import ../wording { counted, field_name, machine_name, memory_between, straddle_warning }
 import ../workspace
 import ./field_boxes { FieldBoxes, Headings }
+import ./number_box { HeldWhileRefusing }
 
 pub view NewField(record: Record) {
   // Each tab has its own draft, which outlasts a reload.
@@ -69,19 +70,14 @@ pub view NewField(record: Record) {
           <Headings/>
           <FieldBoxes field={edit @draft} subject="the new field" on.refuse={@is_refusing = value}/>
         </div>
-        // Nothing is added while a box is refusing, and a press here leaves the focus in it.
-        // Otherwise it would go back to its old number, and the click would add a field with that.
-        <div
-          class="places"
-          role="presentation"
-          on.mousedown={if @is_refusing { event.prevent_default() }}
-          on.click={if @is_refusing { event.prevent_default() }}
-        >
-          <Place record={record} field={@draft} position={record.fields.size}/>
-          if @best < record.fields.size {
-            <Place record={record} field={@draft} position={@best} id="add-at-best"/>
-          }
-        </div>
+        <HeldWhileRefusing is_refusing={@is_refusing}>
+          <div class="places">
+            <Place record={record} field={@draft} position={record.fields.size}/>
+            if @best < record.fields.size {
+              <Place record={record} field={@draft} position={@best} id="add-at-best"/>
+            }
+          </div>
+        </HeldWhileRefusing>
       </form>
     }
   </section>

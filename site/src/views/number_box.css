@@ -13,3 +13,7 @@ span {
   color: var(--destructive);
   font-size: 0.9rem;
 }
+
+/* What's inside is laid out in its place, and stretches as it would in a phone's footer. */
+.held { display: contents }
+.held > :global(*) { flex: inherit }

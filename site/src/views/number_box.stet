@@ -78,3 +78,17 @@ pub view NumberBox(
     </floating.Panel>
   }
 }
+
+// Goes around a form's buttons. While one of its boxes is refusing, a press here sends nothing, and
+// leaves the focus in that box. Otherwise it would go back to its old number, and the click would
+// send the form with that.
+pub view HeldWhileRefusing(is_refusing: Bool, children: view()) {
+  <div
+    class="held"
+    role="presentation"
+    on.mousedown={if is_refusing { event.prevent_default() }}
+    on.click={if is_refusing { event.prevent_default() }}
+  >
+    children()
+  </div>
+}

@@ -6,6 +6,7 @@ import ../c/cursor { Refusal }
 import ../c/declaration { answers_for }
 import ../c/paste { pasted, questions_in }
 import ../workspace
+import ./number_box { HeldWhileRefusing }
 import ./open_question { OpenQuestion }
 import ./replies { Replies, Reply, answers_with, first_reply }
 
@@ -115,15 +116,9 @@ view PasteForm() {
     }
     <footer>
       <button type="button" on.click={@stage = :closed}>"Cancel"</button>
-      // As in "One more field", a box that's refusing mustn't go back to a number that's then used.
-      <button
-        id="show-fields"
-        class="primary"
-        on.mousedown={if @is_refusing { event.prevent_default() }}
-        on.click={if @is_refusing { event.prevent_default() }}
-      >
-        "Show its fields"
-      </button>
+      <HeldWhileRefusing is_refusing={@is_refusing}>
+        <button id="show-fields" class="primary">"Show its fields"</button>
+      </HeldWhileRefusing>
     </footer>
   </form>
 }
