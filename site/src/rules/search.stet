@@ -94,14 +94,14 @@ fn Search.extend(edit self, ends: Pair<Int>, unplaced: Pair<Int>) {
 fn Search.snuggest_first(self, ends: Pair<Int>) -> List<Int> {
   leader = @strictest_in_lowest_tier()
   strictest = leader.fields[0]
-  wasted_now = holes_before(strictest, ends)
+  (wasted_now, most_strict) = (holes_before(strictest, ends), strictness(strictest))
   var ranked = List<Rank>()
   for index, group in @groups {
     if group.tier != leader.tier { continue }
     field = group.fields.get(group.placed) else continue
     holes = holes_before(field, ends)
     wasted_later = holes + holes_before(strictest, ends_after(field, ends))
-    laxness = strictness(strictest) - strictness(field)
+    laxness = most_strict - strictness(field)
     ranked.push(Rank {
       overshoots: laxness > 0 and wasted_later > wasted_now,
       holes,
