@@ -58,6 +58,10 @@ fn vetted(proposal: Suggestion, record: Record) -> Suggestion {
   best.yield_to(in_tiers(record.fields, record), record)
   best.yield_to(usual_advice(record, :left), record)
   best.yield_to(usual_advice(record, :right), record)
+
+  // Taking one machine at a time spares `suggest` a long search for its proof.
+  prove record.is_busy_first or is_as_tight(best.fields, strictest_first(record, :left), record)
+  prove record.is_busy_first or is_as_tight(best.fields, strictest_first(record, :right), record)
   best
 }
 
